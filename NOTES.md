@@ -1,0 +1,16 @@
+# Notes
+
+## Open questions
+- **May big downloads run during bedtime?** SPEC.md keeps them for the night, and also says that no permission outlasts bedtime. Night and bedtime overlap, so a category that the parent marks `night_only` is open in its own hours even at bedtime, and costs no minutes. An answer given before bedtime still can't be reused into it.
+- **What if a category names a site under an always-open one?** "Most specific" would limit it, and "never blocked" would not. The server refuses to start with such a file, and names both sites, so that the parent chooses.
+- **Is background chatter always let through?** It's taken to be free, and no more: it gets the yes or no that its category would get. Chatter that has to work at bedtime belongs on the always-open list.
+- **What about a device that the parent hasn't listed?** It gets only the always-open sites, since a child can change a device's address. Adults' devices go in `unrestricted_devices`.
+
+## Rules that must always hold
+1. A site on the always-open list is never blocked.
+2. A minute is charged to a child only once, however many devices and requests it had.
+3. A refused request costs nothing, and neither does background chatter.
+4. No permission outlasts bedtime. Only always-open sites and night-only downloads work then.
+5. No permission outlasts the remaining allowance, and a restart gives no time back.
+6. A child who has time left, outside bedtime, isn't refused a site that the time is for.
+7. A site counts toward the most specific category that covers it.
