@@ -1,0 +1,16 @@
+// Takes a datagram from the router, and works out the reply.
+import ./household { Household }
+import ./protocol { Question }
+import ./verdict { Verdict }
+
+// Returns none if the datagram gets no reply.
+pub fn reply_to(household: Household, datagram: [u8]) -> Text? {
+  id = try protocol.id_of(datagram)
+  question = protocol.parse(datagram) catch problem { return protocol.error_line(id, problem) }
+  protocol.answer_line(id, answer(household, question))
+}
+
+fn answer(household: Household, question: Question) -> Verdict {
+  if household.directory.is_always_open(question.site) { return verdict.always_open }
+  verdict.unknown_device
+}

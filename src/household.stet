@@ -1,0 +1,14 @@
+// The household's rules, and the devices that they're for.
+import ./directory { Directory }
+
+// The router's name for a device, such as its MAC address, in lower case.
+pub type Device = distinct Text where is_device(it)
+
+fn is_device(name: Str) -> Bool {
+  1 <= name.size <= 64
+    and name.bytes.all(byte => byte is 'a'..='z' | '0'..='9' | ':' | '.' | '-' | '_')
+}
+
+pub fn Device.read(name: Str) -> Device? { Device.of(name.lower_ascii()) }
+
+pub data Household { directory: Directory }

@@ -1,0 +1,62 @@
+// timeleft --listen HOST:PORT --rules FILE
+//
+// A UDP server that tells a home router whether a child's device may reach a site.
+import cli
+import io
+import net
+import serving
+import tasks
+import ./answering
+import ./household { Household }
+import ./rules_file
+
+// A longer datagram is dropped. The longest question takes less than this.
+const max_datagram_size = 512
+
+data Options is cli.Cli {
+  listen: net.Address,  // where the router sends its questions
+  rules: cli.File,      // the household's rules, in JSON
+}
+
+data Datagram { sender: net.Peer, bytes: List<u8> }
+
+fn receive(socket: net.Socket) -> tasks.Next<Datagram> {
+  var bytes = List<u8>()
+  match Udp.receive(socket, edit bytes, max_datagram_size) {
+    :ok(_, sender) => :ok(Datagram { sender, bytes })
+    :refused | :timed_out => :not_yet
+    :closed | :canceled | :malformed => :done
+  }
+}
+
+// Each question has a task of its own. Returns false if the socket failed.
+fn answer_until_canceled(socket: net.Socket, household: Household) -> Bool {
+  tasks.workers<Datagram>(
+    limits: tasks.request_limits,
+    () => receive(socket),
+    datagram => {
+      if answering.reply_to(household, datagram.bytes) is some(reply) {
+        _ = Udp.reply(socket, datagram.sender, reply)  // If it's lost, the router asks again.
+      }
+    },
+  )
+  tasks.is_canceled()
+}
+
+fn serve(address: net.Address, household: Household) -> u8 {
+  _serving = serving.begin()
+  socket = net.listen_udp(address.host, address.port)
+  Console.line("listening on {address}")
+  was_told_to_stop = tasks.cancel_when(
+    () => answer_until_canceled(socket, household),
+    () => { _ = Signal.wait_for_term() },
+  )
+  if was_told_to_stop { 0 } else { io.report(1, "timeleft: the socket failed") }
+}
+
+// The exit code is 2 for a bad option or rules file, and 1 for any other failure.
+fn main() -> u8 {
+  options = cli.read<Options>("timeleft")
+  household = rules_file.load(options.rules.path()) catch e { return io.report(2, "timeleft: {e}") }
+  serve(options.listen, household)
+}

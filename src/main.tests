@@ -1,0 +1,80 @@
+// These tests run the real main on a simulated network, disk and clock.
+import server/scenarios { checkpoint, run_command, send_sigterm, udp_connect_to, write_bytes }
+
+with scenarios
+
+const rules = """
+  \{
+    "always_open": ["wikipedia.org", "School.Example."]
+  }
+  """
+
+fn with_server(scenario: fn()) {
+  scenarios.run(
+    main,
+    settings: ["--listen", "127.0.0.1:8090", "--rules", "rules.json"],
+    files: [("rules.json", rules)],
+    scenario,
+  )
+}
+
+// Sends a datagram from the named socket, and returns the reply, which is empty if none came.
+fn send(datagram: [u8], from: Str = "router") -> Text {
+  udp_connect_to(from, 8090)
+  write_bytes(from, datagram, 5s).bytes().utf8_lossy().trim_end()
+}
+
+fn ask(device: Str, site: Str) -> Text { send("ASK 1 {device} {site}\n") }
+
+test "an always-open site is open to any device, under any spelling" {
+  with_server(() => {
+    for site in ["wikipedia.org", "EN.Wikipedia.org.", "maths.school.example"] {
+      expect ask("stranger", site) == "YES 1 - 60 always-open This site is always open."
+    }
+  })
+}
+
+test "an unknown device is refused other sites" {
+  with_server(() => {
+    refusal =
+      "NO 1 0 60 unknown-device This device isn't on the family's list. Ask a parent to add it."
+    for site in ["notwikipedia.org", "wikipedia.org.evil.example", "org"] {
+      expect ask("stranger", site) == refusal
+    }
+  })
+}
+
+test "a faulty question gets an error with its id" {
+  with_server(() => {
+    expect send("ASK q7 tablet") == "ERROR q7 malformed"
+    expect ask("tablet", "a.org b.org") == "ERROR 1 malformed"
+    expect ask("tab/let", "a.org") == "ERROR 1 bad-device"
+    expect ask("tablet", "a..org") == "ERROR 1 bad-site"
+  })
+}
+
+test "a datagram that isn't a question gets no reply" {
+  with_server(() => {
+    expect send("ERROR 1 malformed") == ""
+    expect send("ASK") == ""
+    expect send("ASK {"9".repeat(33)} tablet a.org") == ""
+    expect send([0, 1, 255]) == ""
+  })
+}
+
+test "a mistake in the rules stops the server from starting" {
+  files: List<(Str, [u8])> = [("rules.json", rules.replace("wikipedia", "*.wikipedia"))]
+  scenarios.run(main, autostart: false, files: files, () => {
+    outcome = run_command("--listen 127.0.0.1:8090 --rules rules.json")
+    expect outcome.exit_code == 2
+    expect outcome.stderr.contains("*.wikipedia.org")
+  })
+}
+
+test "SIGTERM stops the server cleanly" {
+  with_server(() => {
+    since = checkpoint()
+    send_sigterm()
+    expect since.exit_codes() == [0]
+  })
+}

@@ -1,0 +1,44 @@
+// The datagrams that the router and the server exchange. README.md describes them.
+import ./household { Device }
+import ./sites { Site }
+import ./verdict { Verdict, allows }
+import ./wording
+
+const max_id_size = 32
+
+// The router's tag for a question, which the reply repeats.
+pub type Id = Text where 1 <= it.size <= max_id_size, it.bytes.all(byte => byte is '!'..='~')
+
+pub data Question { device: Device, site: Site }
+
+// Why a question got neither a yes nor a no.
+pub table Problem | code: Str {
+  malformed       | "malformed"
+  bad_device      | "bad-device"
+  bad_site        | "bad-site"
+}
+
+// Returns none for a datagram that isn't meant as a question. It gets no reply, since two servers
+// that replied to each other's errors would never stop.
+pub fn id_of(datagram: [u8]) -> Id? {
+  [verb, id, ..] = datagram.words().list()[..] else return none
+  if verb != "ASK" { return none }
+  Id.of(try id.utf8())
+}
+
+pub fn parse(datagram: [u8]) -> Question fails Problem {
+  [_, _, device, site] = datagram.words().list()[..] else fail :malformed
+  Question {
+    device: Device.read(device.utf8_lossy()) else fail :bad_device,
+    site: Site.read(site.utf8_lossy()) else fail :bad_site,
+  }
+}
+
+pub fn answer_line(id: Id, verdict: Verdict) -> Text {
+  word = if allows(verdict.reason) { "YES" } else { "NO" }
+  time_left = if verdict.time_left is some(seconds) { "{seconds}" } else { "-" }
+  reason = "{wording.code(verdict.reason)} {wording.sentence(verdict)}"
+  "{word} {id} {time_left} {verdict.reuse} {reason}\n"
+}
+
+pub fn error_line(id: Id, problem: Problem) -> Text { "ERROR {id} {problem.code}\n" }

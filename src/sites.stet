@@ -1,0 +1,45 @@
+// Site names, and the domains that cover them.
+
+// A site has only one spelling, so that a rule can't be dodged with capitals or a final dot.
+pub type Site = distinct Text where is_site(it)
+
+// These limits are DNS's.
+const max_site_size = 253
+const max_label_size = 63
+
+fn is_site(name: Str) -> Bool {
+  name.size <= max_site_size and name.split('.').all(label => is_label(label))
+}
+
+fn is_label(label: Str) -> Bool {
+  1 <= label.size <= max_label_size
+    and label.bytes.all(byte => byte is 'a'..='z' | '0'..='9' | '-' | '_')
+}
+
+pub fn Site.read(name: Str) -> Site? { Site.of(name.trim_suffix(".").lower_ascii()) }
+
+// Returns each name that covers this site, longest first. For "a.b.org" those are "a.b.org",
+// "b.org" and "org".
+pub fn Site.domains(self) -> List<Text> {
+  name = Text(self)
+  var found = List<Text>()
+  for at in 0..name.size {
+    if at == 0 or name[at - 1] == '.' { found.push(name[at..]) }
+  }
+
+  found
+}
+
+expect Site.read("Play.Example.COM.")?.domains() == some(["play.example.com", "example.com", "com"])
+
+test "a name that DNS wouldn't carry isn't a site" {
+  name = each("", ".", "a..b", ".a", "a..", "*.a.org", "https://a.org", "a b", "bücher.de")
+  expect Site.read(name) is none
+}
+
+test "a site may be as long as DNS allows" {
+  expect Site.read("a".repeat(63)) is not none
+  expect Site.read("a".repeat(64)) is none
+  expect Site.read("{"a.".repeat(126)}a") is not none
+  expect Site.read("{"a.".repeat(126)}ab") is none
+}
