@@ -1,12 +1,15 @@
 // Takes a datagram from the router, and works out the reply.
 import ./household { Household }
-import ./protocol { Question }
+import ./protocol { KeyHash, Question }
 import ./verdict { Verdict }
 
 // Returns none if the datagram gets no reply.
-pub fn reply_to(household: Household, datagram: [u8]) -> Text? {
+pub fn reply_to(household: Household, key_hash: KeyHash, datagram: [u8]) -> Text? {
   id = try protocol.id_of(datagram)
-  question = protocol.parse(datagram) catch problem { return protocol.error_line(id, problem) }
+  question = protocol.parse(datagram, key_hash) catch problem {
+    return protocol.error_line(id, problem)
+  }
+
   protocol.answer_line(id, answer(household, question))
 }
 

@@ -1,4 +1,4 @@
-// timeleft --listen HOST:PORT --rules FILE
+// ROUTER_KEY=KEY timeleft --listen HOST:PORT --rules FILE
 //
 // A UDP server that tells a home router whether a child's device may reach a site.
 import cli
@@ -6,12 +6,14 @@ import io
 import net
 import serving
 import tasks
+import server/config
 import ./answering
 import ./household { Household }
+import ./protocol { KeyHash }
 import ./rules_file
 
-// A longer datagram is dropped. The longest question takes less than this.
-const max_datagram_size = 512
+// A longer datagram is dropped. This fits the longest question, with a key of over 600 bytes.
+const max_datagram_size = 1024
 
 data Options is cli.Cli {
   listen: net.Address,  // where the router sends its questions
@@ -30,12 +32,12 @@ fn receive(socket: net.Socket) -> tasks.Next<Datagram> {
 }
 
 // Each question has a task of its own. Returns false if the socket failed.
-fn answer_until_canceled(socket: net.Socket, household: Household) -> Bool {
+fn answer_until_canceled(socket: net.Socket, household: Household, key_hash: KeyHash) -> Bool {
   tasks.workers<Datagram>(
     limits: tasks.request_limits,
     () => receive(socket),
     datagram => {
-      if answering.reply_to(household, datagram.bytes) is some(reply) {
+      if answering.reply_to(household, key_hash, datagram.bytes) is some(reply) {
         _ = Udp.reply(socket, datagram.sender, reply)  // If it's lost, the router asks again.
       }
     },
@@ -43,20 +45,21 @@ fn answer_until_canceled(socket: net.Socket, household: Household) -> Bool {
   tasks.is_canceled()
 }
 
-fn serve(address: net.Address, household: Household) -> u8 {
+fn serve(address: net.Address, household: Household, key_hash: KeyHash) -> u8 {
   _serving = serving.begin()
   socket = net.listen_udp(address.host, address.port)
   Console.line("listening on {address}")
   was_told_to_stop = tasks.cancel_when(
-    () => answer_until_canceled(socket, household),
+    () => answer_until_canceled(socket, household, key_hash),
     () => { _ = Signal.wait_for_term() },
   )
   if was_told_to_stop { 0 } else { io.report(1, "timeleft: the socket failed") }
 }
 
-// The exit code is 2 for a bad option or rules file, and 1 for any other failure.
+// The exit code is 2 for a bad option, key or rules file, and 1 for any other failure.
 fn main() -> u8 {
   options = cli.read<Options>("timeleft")
   household = rules_file.load(options.rules.path()) catch e { return io.report(2, "timeleft: {e}") }
-  serve(options.listen, household)
+  key_hash = config.secret_hash("ROUTER_KEY")
+  serve(options.listen, household, key_hash)
 }

@@ -12,7 +12,7 @@ const rules = """
 fn with_server(scenario: fn()) {
   scenarios.run(
     main,
-    settings: ["--listen", "127.0.0.1:8090", "--rules", "rules.json"],
+    settings: ["ROUTER_KEY=sesame", "--listen", "127.0.0.1:8090", "--rules", "rules.json"],
     files: [("rules.json", rules)],
     scenario,
   )
@@ -24,7 +24,7 @@ fn send(datagram: [u8], from: Str = "router") -> Text {
   write_bytes(from, datagram, 5s).bytes().utf8_lossy().trim_end()
 }
 
-fn ask(device: Str, site: Str) -> Text { send("ASK 1 {device} {site}\n") }
+fn ask(device: Str, site: Str) -> Text { send("ASK 1 sesame {device} {site}\n") }
 
 test "an always-open site is open to any device, under any spelling" {
   with_server(() => {
@@ -53,11 +53,27 @@ test "a faulty question gets an error with its id" {
   })
 }
 
+test "only the router's key is accepted" {
+  with_server(() => {
+    for key in ["Sesame", "sesam", "sesame!"] {
+      expect send("ASK 1 {key} tablet wikipedia.org") == "ERROR 1 wrong-key"
+    }
+  })
+}
+
+test "the server doesn't start without a key" {
+  scenarios.run(main, autostart: false, files: [("rules.json", rules)], () => {
+    outcome = run_command("--listen 127.0.0.1:8090 --rules rules.json")
+    expect outcome.exit_code == 2
+    expect outcome.stderr.contains("ROUTER_KEY")
+  })
+}
+
 test "a datagram that isn't a question gets no reply" {
   with_server(() => {
     expect send("ERROR 1 malformed") == ""
     expect send("ASK") == ""
-    expect send("ASK {"9".repeat(33)} tablet a.org") == ""
+    expect send("ASK {"9".repeat(33)} sesame tablet a.org") == ""
     expect send([0, 1, 255]) == ""
   })
 }
@@ -65,7 +81,7 @@ test "a datagram that isn't a question gets no reply" {
 test "a mistake in the rules stops the server from starting" {
   files: List<(Str, [u8])> = [("rules.json", rules.replace("wikipedia", "*.wikipedia"))]
   scenarios.run(main, autostart: false, files: files, () => {
-    outcome = run_command("--listen 127.0.0.1:8090 --rules rules.json")
+    outcome = run_command("ROUTER_KEY=sesame --listen 127.0.0.1:8090 --rules rules.json")
     expect outcome.exit_code == 2
     expect outcome.stderr.contains("*.wikipedia.org")
   })

@@ -1,4 +1,5 @@
 // The datagrams that the router and the server exchange. README.md describes them.
+import sha256
 import ./household { Device }
 import ./sites { Site }
 import ./verdict { Verdict, allows }
@@ -9,11 +10,16 @@ const max_id_size = 32
 // The router's tag for a question, which the reply repeats.
 pub type Id = Text where 1 <= it.size <= max_id_size, it.bytes.all(byte => byte is '!'..='~')
 
+// The SHA-256 hash of the key that the router sends with each question. Without a key, a child
+// could spend a sibling's minutes by asking about the sibling's device.
+pub type KeyHash = [u8; 32]
+
 pub data Question { device: Device, site: Site }
 
 // Why a question got neither a yes nor a no.
 pub table Problem | code: Str {
   malformed       | "malformed"
+  wrong_key       | "wrong-key"
   bad_device      | "bad-device"
   bad_site        | "bad-site"
 }
@@ -26,8 +32,9 @@ pub fn id_of(datagram: [u8]) -> Id? {
   Id.of(try id.utf8())
 }
 
-pub fn parse(datagram: [u8]) -> Question fails Problem {
-  [_, _, device, site] = datagram.words().list()[..] else fail :malformed
+pub fn parse(datagram: [u8], key_hash: KeyHash) -> Question fails Problem {
+  [_, _, key, device, site] = datagram.words().list()[..] else fail :malformed
+  if not sha256.constant_time_eq(sha256.sha256(key), key_hash) { fail :wrong_key }
   Question {
     device: Device.read(device.utf8_lossy()) else fail :bad_device,
     site: Site.read(site.utf8_lossy()) else fail :bad_site,
