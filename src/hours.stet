@@ -1,0 +1,90 @@
+// The household's clock, and stretches of the day such as bedtime. Times are in whole seconds.
+import time
+import zone
+
+const day = 86_400
+
+pub type SecondOfDay = Int where 0 <= it < day
+
+// The clocks will jump forward by `shift` seconds, or back if that's negative, `after` seconds from
+// now.
+pub data ClockChange { after: Size, shift: i32 } where after > 0
+
+// One instant, as the household's clocks show it.
+pub data WallClock {
+  unix_time: time.UnixSeconds,
+  date: time.Date,
+  second: SecondOfDay,
+  next_change: ClockChange?,
+}
+
+pub fn WallClock.at(home: zone.Zone, now: Moment) -> WallClock {
+  local = home.to_local(now)
+  WallClock {
+    unix_time: time.UnixSeconds.of(now),
+    date: local.date,
+    second: local.time.ms_since_midnight() / 1000,
+    next_change: home.next_change(now).map(change => ClockChange {
+      after: change.seconds() - now.seconds(),
+      shift: i32(home.offset_at(change).seconds - home.offset_at(now).seconds),
+    }),
+  }
+}
+
+// What the clocks will show in `wait` seconds.
+pub spec fn WallClock.second_after(self, wait: Int) -> Int {
+  shift = if @next_change is some(change) and wait >= change.after { Int(change.shift) } else { 0 }
+  (@second + wait + shift).floor_mod(day)
+}
+
+// These hours include `from` but not `until`, and pass midnight if `until` is the earlier.
+pub data Hours { from: SecondOfDay, until: SecondOfDay } where from != until
+
+// Reads hours such as "20:30-07:00".
+pub fn Hours.read(text: Str) -> Hours? {
+  [start, end] = text.split('-').list()[..] else return none
+  from = try read_time(start)
+  until = try read_time(end)
+  if from == until { none } else { Hours { from, until } }
+}
+
+fn read_time(text: Str) -> SecondOfDay? {
+  if text.size != "HH:MM".size { return none }
+  (try time.TimeOfDay.parse(text)).ms_since_midnight() / 1000
+}
+
+pub fn format_time(second: SecondOfDay) -> Text {
+  "{(second / 3600).zero_pad(2)}:{(second / 60 % 60).zero_pad(2)}"
+}
+
+pub fn Hours.include(self, second: SecondOfDay) -> Bool {
+  // Counting on from the start, that second comes before the end does.
+  claim result == ((second - @from).floor_mod(day) < (@until - @from).floor_mod(day))
+
+  if @from < @until { @from <= second < @until } else { second >= @from or second < @until }
+}
+
+pub spec fn Hours.include_after(self, clock: WallClock, wait: Int) -> Bool {
+  @include(clock.second_after(wait))
+}
+
+// Returns how long it really is until these hours begin, or until they end if they have begun.
+pub fn Hours.seconds_to_edge(self, clock: WallClock) -> Size {
+  claim 0 < result < 2 * day
+  claim every wait in 0..result { @include_after(clock, wait) == @include(clock.second) }
+  claim @include_after(clock, result) != @include(clock.second)
+
+  plain = @steady_seconds_to_edge(clock.second)
+  change = clock.next_change else return plain
+  if plain < change.after { return plain }
+
+  landing = (clock.second + change.after + change.shift).floor_mod(day)
+  if @include(landing) != @include(clock.second) { return change.after }
+  change.after + @steady_seconds_to_edge(landing)
+}
+
+// The same, if the clocks don't change.
+fn Hours.steady_seconds_to_edge(self, second: SecondOfDay) -> SecondOfDay {
+  edge = if @include(second) { @until } else { @from }
+  (edge - second).floor_mod(day)
+}
