@@ -1,5 +1,7 @@
 // The household's rules, and the devices that they're for.
+import zone
 import ./directory { Directory }
+import ./policy { Limits }
 
 // The router's name for a device, such as its MAC address, in lower case.
 pub type Device = distinct Text where is_device(it)
@@ -11,4 +13,8 @@ fn is_device(name: Str) -> Bool {
 
 pub fn Device.read(name: Str) -> Device? { Device.of(name.lower_ascii()) }
 
-pub data Household { directory: Directory }
+pub data Child { name: Text, limits: Limits }
+
+pub type Owner = child(Child) | unrestricted
+
+pub data Household { home: zone.Zone, directory: Directory, owners: Map<Device, Owner> }

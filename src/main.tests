@@ -1,11 +1,20 @@
 // These tests run the real main on a simulated network, disk and clock.
-import server/scenarios { checkpoint, run_command, send_sigterm, udp_connect_to, write_bytes }
+import time
+import server/scenarios {
+  checkpoint, move_clock, run_command, send_sigterm, udp_connect_to, write_bytes,
+}
 
 with scenarios
 
 const rules = """
   \{
-    "always_open": ["wikipedia.org", "School.Example."]
+    "time_zone": "Europe/Berlin",
+    "always_open": ["wikipedia.org", "School.Example."],
+    "children": [
+      \{"name": "Maya", "devices": ["tablet", "3C:22:FB:01:02:03"], "bedtime": "20:30-07:00"},
+      \{"name": "Leo", "devices": ["phone"], "bedtime": "22:00-06:30"}
+    ],
+    "unrestricted_devices": ["laptop"]
   }
   """
 
@@ -26,6 +35,19 @@ fn send(datagram: [u8], from: Str = "router") -> Text {
 
 fn ask(device: Str, site: Str) -> Text { send("ASK 1 sesame {device} {site}\n") }
 
+// Sets the clock to a time in Berlin, on a day of January 2027. The simulated clock can't be set
+// exactly, so this aims a little way into that second, which a reply then rounds away.
+fn set_clock(time_of_day: Str, day: Int = 8) {
+  moment =
+    time.parse("2027-01-{day.zero_pad(2)}T{time_of_day}+01:00") else panic("that isn't a time")
+  move_clock(moment + 100ms - Clock.now())
+}
+
+fn ask_at(time_of_day: Str, device: Str, site: Str, day: Int = 8) -> Text {
+  set_clock(time_of_day, day)
+  ask(device, site)
+}
+
 test "an always-open site is open to any device, under any spelling" {
   with_server(() => {
     for site in ["wikipedia.org", "EN.Wikipedia.org.", "maths.school.example"] {
@@ -41,6 +63,28 @@ test "an unknown device is refused other sites" {
     for site in ["notwikipedia.org", "wikipedia.org.evil.example", "org"] {
       expect ask("stranger", site) == refusal
     }
+  })
+}
+
+test "a permission ends by bedtime, and a refusal by morning" {
+  with_server(() => {
+    expect ask_at("20:29:40", "tablet", "a.org")
+      == "YES 1 19 19 until-bedtime This is open until bedtime, at 20:30."
+    expect ask_at("20:29:59", "tablet", "a.org").starts_with("YES 1 0 0 ")
+    expect ask_at("20:30:00", "tablet", "a.org")
+      == "NO 1 0 59 bedtime It's bedtime. You can go online again at 07:00."
+    expect ask_at("06:59:50", "tablet", "a.org", day: 9).starts_with("NO 1 0 9 bedtime")
+    expect ask_at("07:00:00", "tablet", "a.org", day: 9).starts_with("YES")
+  })
+}
+
+test "a bedtime covers that child's devices, and leaves always-open sites alone" {
+  with_server(() => {
+    set_clock("21:00:00")
+    expect ask("3c:22:fb:01:02:03", "a.org").starts_with("NO 1 0 59 bedtime")
+    expect ask("tablet", "wikipedia.org").starts_with("YES")
+    expect ask("phone", "a.org").starts_with("YES")
+    expect ask("laptop", "a.org") == "YES 1 - 60 unrestricted This device has no limits."
   })
 }
 

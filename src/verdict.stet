@@ -1,20 +1,52 @@
-// What the server decides about one question. Times are in seconds from when it was asked.
+// What the server decides about one question.
+import ./hours { Hours }
 
 // Even an answer that won't change is reused only this long, so a parent's edits soon take effect.
 pub const max_reuse = 60
 
-pub type Reason = always_open | unknown_device
+// The reason for a yes names the limit that will be reached first.
+pub type Reason =
+  | always_open
+  | unrestricted
+  | until_bedtime(Hours)
+  | unknown_device
+  | bedtime(Hours)
 
 pub table allows(reason: Reason) -> Bool {
-  :always_open    => true
-  :unknown_device => false
+  :always_open      => true
+  :unrestricted     => true
+  :until_bedtime(_) => true
+  :unknown_device   => false
+  :bedtime(_)       => false
 }
 
+// Both times are in seconds, and count from the start of the second in which it was decided.
 pub data Verdict {
   reason: Reason,
-  time_left: Int?,  // This is none if nothing limits it.
-  reuse: Int,
+  time_left: Size?,  // This is none if nothing limits it.
+  reuse: Size,
 }
 
-pub const always_open = Verdict { reason: :always_open, time_left: none, reuse: max_reuse }
-pub const unknown_device = Verdict { reason: :unknown_device, time_left: 0, reuse: max_reuse }
+pub fn unlimited(take reason: Reason) -> Verdict {
+  Verdict { reason, time_left: none, reuse: max_reuse }
+}
+
+pub fn refusal(take reason: Reason, reuse: Size = max_reuse) -> Verdict {
+  Verdict { reason, time_left: 0, reuse }
+}
+
+// Returns the verdict as it should be sent, given when it was decided and the time now. The router
+// counts from when it gets the reply, so the time that has passed is taken off, rounded up.
+pub fn Verdict.as_sent(self, decided: Moment, now: Moment) -> Verdict {
+  claim result.reason == @reason and result.reuse <= @reuse
+  claim result.reuse == 0
+    or now.micros() + result.reuse * 1_000_000 <= (decided.seconds() + @reuse) * 1_000_000
+
+  // The clock may have been set back meanwhile.
+  passed = max(now.micros().ceil_div(1_000_000) - decided.seconds(), 0)
+  Verdict {
+    reason: @reason,
+    time_left: @time_left.map(left => Size(max(left - passed, 0))),
+    reuse: max(@reuse - passed, 0),
+  }
+}
