@@ -1,0 +1,52 @@
+// Groups scattered requests into minutes of use.
+//
+// A request starts a minute unless one is running, and the rest of that minute is then paid for.
+// Minutes don't follow the clock's, which would charge two for a burst from :59 to :01.
+import time { UnixSeconds }
+
+const minute = 60
+
+// A day's allowance, in minutes.
+pub type Allowance = Int where 0 <= it <= 24 * 60, "must be 0 to 1440 minutes"
+
+pub data Meter {
+  minutes: u32 = 0,
+  latest_start: UnixSeconds? = none,  // when the last of those minutes began
+}
+
+pub spec fn Meter.is_running(self, now: UnixSeconds) -> Bool {
+  @latest_start is some(start) and Int(start) <= Int(now) < Int(start) + 60
+}
+
+// Returns what's left of the running minute. One that starts in the future doesn't count, or
+// setting the clock back would give free time.
+pub fn Meter.paid_seconds(self, now: UnixSeconds) -> Size {
+  claim result <= 60 and (result > 0) == @is_running(now)
+  claim if result > 0 {
+    @latest_start is some(start) and Int(now) + result == Int(start) + 60
+  }
+
+  start = @latest_start else return 0
+  age = Int(now) - Int(start)
+  if 0 <= age < minute { minute - age } else { 0 }
+}
+
+// Returns how long the allowance would last if it were used without a break.
+pub fn Meter.seconds_left(self, allowance: Allowance, now: UnixSeconds) -> Size {
+  // The parent may have lowered the allowance to less than has been used.
+  if @minutes > allowance { return 0 }
+  (allowance - @minutes) * minute + @paid_seconds(now)
+}
+
+pub fn Meter.after_request(self, now: UnixSeconds) -> Meter {
+  claim if @is_running(now) {
+    result == self
+  } else {
+    result.minutes == @minutes + 1 and result.latest_start == some(now)
+  }
+
+  if @paid_seconds(now) > 0 { self } else { Meter { minutes: @minutes + 1, latest_start: now } }
+}
+
+// A minute that's running at midnight was paid for by the day that it began in.
+pub fn Meter.next_day(self) -> Meter { Meter { minutes: 0, latest_start: @latest_start } }
