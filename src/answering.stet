@@ -1,9 +1,15 @@
 // Takes a datagram from the router, and works out the reply.
+import tasks
+import server/rules
 import ./hours { WallClock }
 import ./household { Child, Household }
 import ./policy
 import ./protocol { KeyHash, Question }
+import ./state { State, database }
 import ./verdict { Verdict }
+
+// Questions that wait for a slow disk mustn't pile up until there's no room for the others.
+const save_timeout = 2s
 
 // Returns none if the datagram gets no reply.
 pub fn reply_to(household: Household, key_hash: KeyHash, datagram: [u8]) -> Text? {
@@ -12,7 +18,12 @@ pub fn reply_to(household: Household, key_hash: KeyHash, datagram: [u8]) -> Text
     return protocol.error_line(id, problem)
   }
 
-  protocol.answer_line(id, answer(household, question))
+  decided = answer(household, question) catch e {
+    Log.line("couldn't save a minute: {e}")
+    return protocol.error_line(id, :not_saved)
+  }
+
+  protocol.answer_line(id, decided)
 }
 
 fn answer(household: Household, question: Question) -> Verdict {
@@ -24,7 +35,28 @@ fn answer(household: Household, question: Question) -> Verdict {
   }
 }
 
+// A yes is sent only once its minute is on disk. Most questions start no minute, and are answered
+// from what's saved, without waiting for the disk.
 fn answer_child(household: Household, child: Child) -> Verdict {
   now = Clock.now()
-  policy.decide(child.limits, WallClock.at(household.home, now)).as_sent(now, Clock.now())
+  clock = WallClock.at(household.home, now)
+  usage = database.state().usage(child.name, clock.date)
+  decision = policy.decide(child.limits, usage, clock)
+  if decision.usage == usage { return decision.verdict.as_sent(now, Clock.now()) }
+
+  (charged, charged_at) = tasks.limit_waits(save_timeout, () => {
+    database.change(rules.no_caller(), (state, tx) => {
+      (charge(edit state, child, WallClock.at(household.home, tx.now)), tx.now)
+    })
+  })
+
+  charged.as_sent(charged_at, Clock.now())
+}
+
+// This decides afresh, since another of the child's devices may have started the minute meanwhile.
+fn charge(edit state: State, child: Child, clock: WallClock) -> Verdict {
+  usage = state.usage(child.name, clock.date)
+  decision = policy.decide(child.limits, usage, clock)
+  if decision.usage != usage { state.record(child.name, clock.date, decision.usage) }
+  decision.verdict
 }

@@ -31,6 +31,11 @@ pub fn WallClock.at(home: zone.Zone, now: Moment) -> WallClock {
   }
 }
 
+// If the clocks change first, this stops there, since that may change the date too.
+pub fn WallClock.seconds_to_midnight(self) -> Size {
+  min(day - @second, @next_change?.after else day)
+}
+
 // What the clocks will show in `wait` seconds.
 pub spec fn WallClock.second_after(self, wait: Int) -> Int {
   shift = if @next_change is some(change) and wait >= change.after { Int(change.shift) } else { 0 }

@@ -1,16 +1,19 @@
-// ROUTER_KEY=KEY timeleft --listen HOST:PORT --rules FILE
+// ROUTER_KEY=KEY timeleft --listen HOST:PORT --rules FILE [--data FOLDER]
 //
 // A UDP server that tells a home router whether a child's device may reach a site.
 import cli
 import io
 import net
 import serving
+import system
 import tasks
 import server/config
+import server/saved_state
 import ./answering
 import ./household { Household }
 import ./protocol { KeyHash }
 import ./rules_file
+import ./state { database }
 
 // A longer datagram is dropped. This fits the longest question, with a key of over 600 bytes.
 const max_datagram_size = 1024
@@ -18,6 +21,7 @@ const max_datagram_size = 1024
 data Options is cli.Cli {
   listen: net.Address,  // where the router sends its questions
   rules: cli.File,      // the household's rules, in JSON
+  data: cli.File?,      // the folder that keeps the minutes used (data by default)
 }
 
 data Datagram { sender: net.Peer, bytes: List<u8> }
@@ -56,10 +60,15 @@ fn serve(address: net.Address, household: Household, key_hash: KeyHash) -> u8 {
   if was_told_to_stop { 0 } else { io.report(1, "timeleft: the socket failed") }
 }
 
-// The exit code is 2 for a bad option, key or rules file, and 1 for any other failure.
+// The exit code is 2 for a bad option, key or rules file, 3 if the data is in use, 4 if it's
+// damaged, and 1 for any other failure.
 fn main() -> u8 {
+  system.private_file_modes()  // so that this machine's other users can't read what it saves
   options = cli.read<Options>("timeleft")
   household = rules_file.load(options.rules.path()) catch e { return io.report(2, "timeleft: {e}") }
   key_hash = config.secret_hash("ROUTER_KEY")
-  serve(options.listen, household, key_hash)
+  data: Path = options.data?.path() else "data"
+  with saved_state.Store = database.open_in(data) {
+    database.upkeep().run(() => serve(options.listen, household, key_hash))
+  }
 }

@@ -1,7 +1,8 @@
 // These tests run the real main on a simulated network, disk and clock.
+import tasks
 import time
 import server/scenarios {
-  checkpoint, move_clock, run_command, send_sigterm, udp_connect_to, write_bytes,
+  checkpoint, move_clock, power_loss, start, run_command, send_sigterm, udp_connect_to, write_bytes,
 }
 
 with scenarios
@@ -12,7 +13,8 @@ const rules = """
     "always_open": ["wikipedia.org", "School.Example."],
     "children": [
       \{"name": "Maya", "devices": ["tablet", "3C:22:FB:01:02:03"], "bedtime": "20:30-07:00"},
-      \{"name": "Leo", "devices": ["phone"], "bedtime": "22:00-06:30"}
+      \{"name": "Leo", "devices": ["phone"], "bedtime": "22:00-06:30"},
+      \{"name": "Ida", "devices": ["console", "watch"], "bedtime": "01:00-08:00", "daily_minutes": 3}
     ],
     "unrestricted_devices": ["laptop"]
   }
@@ -85,6 +87,63 @@ test "a bedtime covers that child's devices, and leaves always-open sites alone"
     expect ask("tablet", "wikipedia.org").starts_with("YES")
     expect ask("phone", "a.org").starts_with("YES")
     expect ask("laptop", "a.org") == "YES 1 - 60 unrestricted This device has no limits."
+  })
+}
+
+test "an allowance is used up a minute at a time, and comes back at midnight" {
+  with_server(() => {
+    expect ask_at("10:00:00", "console", "a.org")
+      == "YES 1 179 59 daily-left You have 3 minutes left today."
+    expect ask_at("10:00:50", "console", "b.org").starts_with("YES 1 129 9 ")
+    expect ask_at("12:00:00", "console", "a.org").starts_with("YES 1 119 59 ")
+    expect ask_at("12:01:00", "console", "a.org")
+      == "YES 1 59 59 daily-left You have less than a minute left today."
+    expect ask_at("12:02:00", "console", "a.org")
+      == "NO 1 0 59 daily-used-up You have no more time online today."
+    expect ask("console", "wikipedia.org").starts_with("YES")
+    expect ask_at("23:59:50", "console", "a.org").starts_with("NO 1 0 9 ")
+    expect ask_at("00:00:00", "console", "a.org", day: 9).starts_with("YES 1 179 59 ")
+  })
+}
+
+test "a minute on two devices is charged once, even across midnight" {
+  with_server(() => {
+    expect ask_at("23:59:40", "console", "a.org").starts_with("YES 1 179 59 ")
+    expect ask_at("23:59:50", "watch", "b.org").starts_with("YES 1 169 49 ")
+    expect ask_at("00:00:10", "watch", "b.org", day: 9).starts_with("YES 1 209 29 ")
+    expect ask_at("00:00:40", "watch", "b.org", day: 9).starts_with("YES 1 179 59 ")
+  })
+}
+
+test "refusals, always-open sites and a sibling's minutes cost nothing" {
+  with_server(() => {
+    expect ask_at("07:00:00", "console", "a.org").starts_with("NO")
+    expect ask_at("09:00:00", "console", "wikipedia.org").starts_with("YES")
+    expect ask_at("09:30:00", "phone", "a.org").starts_with("YES")
+    expect ask_at("10:00:00", "console", "a.org").starts_with("YES 1 179 59 ")
+  })
+}
+
+test "devices that ask at the same time start one minute between them" {
+  with_server(() => {
+    set_clock("10:00:00")
+    devices = ["console", "watch", "console"]
+    replies = simulate(only: [], () => {
+      tasks.map_index(3, i => send("ASK 1 sesame {devices[i]} a.org", from: "router-{i}"))
+    })
+
+    expect replies.all(reply => reply.starts_with("YES"))
+    expect ask_at("11:00:00", "console", "a.org").starts_with("YES 1 119 59 ")
+  })
+}
+
+test "neither a power cut nor a clock that jumps gives time back" {
+  with_server(() => {
+    expect ask_at("10:00:00", "console", "a.org").starts_with("YES 1 179 59 ")
+    power_loss()
+    start([])
+    expect ask_at("10:00:00", "console", "a.org", day: 20).starts_with("YES 1 179 59 ")
+    expect ask_at("09:00:00", "console", "a.org").starts_with("YES 1 119 59 ")
   })
 }
 

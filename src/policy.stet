@@ -1,23 +1,49 @@
 // Decides a question about a child's device. Nothing here waits or reads the clock.
 import ./hours { Hours, WallClock }
-import ./verdict { Verdict, allows, max_reuse }
+import ./meter { Allowance }
+import ./usage { Usage }
+import ./verdict { Reason, Verdict, allows, max_reuse }
 
 // What the parent allows one child.
-pub data Limits { bedtime: Hours }
+pub data Limits { bedtime: Hours, daily: Allowance? }
 
-pub fn decide(limits: Limits, clock: WallClock) -> Verdict {
-  claim allows(result.reason) == not limits.bedtime.include(clock.second)
-  claim if allows(result.reason) {
-    result.time_left is some(left)
-      and result.reuse <= left
+// `usage` is the child's usage with this request in it.
+pub data Decision { verdict: Verdict, usage: Usage }
+
+pub fn decide(limits: Limits, usage: Usage, clock: WallClock) -> Decision {
+  claim if not allows(result.verdict.reason) { result.usage == usage }
+  claim if allows(result.verdict.reason) {
+    result.verdict.time_left is some(left)
+      and result.verdict.reuse <= left
       and every wait in 0..left { not limits.bedtime.include_after(clock, wait) }
   }
 
-  to_edge = limits.bedtime.seconds_to_edge(clock)
-  reuse = min(max_reuse, to_edge)
+  now = clock.unix_time
+  to_bedtime_edge = limits.bedtime.seconds_to_edge(clock)
   if limits.bedtime.include(clock.second) {
-    return verdict.refusal(:bedtime(limits.bedtime), reuse)
+    return refuse(:bedtime(limits.bedtime), usage, to_bedtime_edge)
   }
 
-  Verdict { reason: :until_bedtime(limits.bedtime), time_left: to_edge, reuse }
+  var reason = Reason.until_bedtime(limits.bedtime), time_left = to_bedtime_edge
+  if limits.daily is some(allowance) {
+    left = usage.total.seconds_left(allowance, now)
+    if left == 0 {
+      return refuse(:daily_used_up, usage, clock.seconds_to_midnight())
+    }
+
+    if left < time_left {
+      reason = :daily_left
+      time_left = left
+    }
+  }
+
+  // The router has to ask again when the paid minute ends, or further use would go uncounted.
+  charged = usage.after_request(now)
+  reuse = min(time_left, charged.total.paid_seconds(now))
+  Decision { verdict: Verdict { reason, time_left, reuse }, usage: charged }
+}
+
+// `lasts` is how long the reason will hold.
+fn refuse(take reason: Reason, usage: Usage, lasts: Size) -> Decision {
+  Decision { verdict: verdict.refusal(reason, min(max_reuse, lasts)), usage }
 }

@@ -22,6 +22,7 @@ pub table Problem | code: Str {
   wrong_key       | "wrong-key"
   bad_device      | "bad-device"
   bad_site        | "bad-site"
+  not_saved       | "not-saved"
 }
 
 // Returns none for a datagram that isn't meant as a question. It gets no reply, since two servers

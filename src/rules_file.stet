@@ -6,6 +6,7 @@ import tzdata
 import ./directory { Directory }
 import ./hours { Hours }
 import ./household { Child, Device, Household, Owner }
+import ./meter { Allowance }
 import ./policy { Limits }
 import ./sites { Site }
 
@@ -18,7 +19,7 @@ data RulesFile is Json {
   unrestricted_devices: List<Text> = [],
 }
 
-data ChildEntry { name: Name, devices: List<Text>, bedtime: Text }
+data ChildEntry { name: Name, devices: List<Text>, bedtime: Text, daily_minutes: Allowance? = none }
 
 pub type Mistake =
   | unknown_zone(Text)
@@ -63,7 +64,9 @@ fn RulesFile.owners(self) -> Map<Device, Owner> {
   owners
 }
 
-fn ChildEntry.limits(self) -> Limits { Limits { bedtime: read_hours(@bedtime) } }
+fn ChildEntry.limits(self) -> Limits {
+  Limits { bedtime: read_hours(@bedtime), daily: @daily_minutes }
+}
 
 fn add_devices(edit owners: Map<Device, Owner>, names: [Text], owner: Owner) {
   for name in names {

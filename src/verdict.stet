@@ -9,15 +9,19 @@ pub type Reason =
   | always_open
   | unrestricted
   | until_bedtime(Hours)
+  | daily_left
   | unknown_device
   | bedtime(Hours)
+  | daily_used_up
 
 pub table allows(reason: Reason) -> Bool {
   :always_open      => true
   :unrestricted     => true
   :until_bedtime(_) => true
+  :daily_left       => true
   :unknown_device   => false
   :bedtime(_)       => false
+  :daily_used_up    => false
 }
 
 // Both times are in seconds, and count from the start of the second in which it was decided.

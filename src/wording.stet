@@ -6,8 +6,10 @@ pub table code(reason: Reason) -> Str {
   :always_open      => "always-open"
   :unrestricted     => "unrestricted"
   :until_bedtime(_) => "until-bedtime"
+  :daily_left       => "daily-left"
   :unknown_device   => "unknown-device"
   :bedtime(_)       => "bedtime"
+  :daily_used_up    => "daily-used-up"
 }
 
 pub fn sentence(verdict: Verdict) -> Text {
@@ -15,7 +17,16 @@ pub fn sentence(verdict: Verdict) -> Text {
     :always_open => "This site is always open."
     :unrestricted => "This device has no limits."
     :until_bedtime(bedtime) => "This is open until bedtime, at {format_time(bedtime.from)}."
+    :daily_left => "You have {minutes_left(verdict)} left today."
     :unknown_device => "This device isn't on the family's list. Ask a parent to add it."
     :bedtime(bedtime) => "It's bedtime. You can go online again at {format_time(bedtime.until)}."
+    :daily_used_up => "You have no more time online today."
   }
+}
+
+// A minute that has begun still counts, as on a kitchen timer.
+fn minutes_left(verdict: Verdict) -> Text {
+  seconds = verdict.time_left else panic("an allowance limits the time")
+  if seconds < 60 { return "less than a minute" }
+  seconds.ceil_div(60).with_noun("minute", "minutes")
 }
