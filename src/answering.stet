@@ -1,6 +1,7 @@
 // Takes a datagram from the router, and works out the reply.
 import tasks
 import server/rules
+import ./directory { Activity }
 import ./hours { WallClock }
 import ./household { Child, Household }
 import ./policy
@@ -27,26 +28,27 @@ pub fn reply_to(household: Household, key_hash: KeyHash, datagram: [u8]) -> Text
 }
 
 fn answer(household: Household, question: Question) -> Verdict {
-  if household.directory.is_always_open(question.site) { return verdict.unlimited(:always_open) }
+  :limited(activity) =
+    household.directory.look_up(question.site) else return verdict.unlimited(:always_open)
   match household.owners.get(question.device) {
     none => verdict.refusal(:unknown_device)
     some(:unrestricted) => verdict.unlimited(:unrestricted)
-    some(:child(child)) => answer_child(household, child)
+    some(:child(child)) => answer_child(household, child, activity)
   }
 }
 
 // A yes is sent only once its minute is on disk. Most questions start no minute, and are answered
 // from what's saved, without waiting for the disk.
-fn answer_child(household: Household, child: Child) -> Verdict {
+fn answer_child(household: Household, child: Child, activity: Activity) -> Verdict {
   now = Clock.now()
   clock = WallClock.at(household.home, now)
   usage = database.state().usage(child.name, clock.date)
-  decision = policy.decide(child.limits, usage, clock)
+  decision = policy.decide(child.limits, activity, usage, clock)
   if decision.usage == usage { return decision.verdict.as_sent(now, Clock.now()) }
 
   (charged, charged_at) = tasks.limit_waits(save_timeout, () => {
     database.change(rules.no_caller(), (state, tx) => {
-      (charge(edit state, child, WallClock.at(household.home, tx.now)), tx.now)
+      (charge(edit state, child, activity, WallClock.at(household.home, tx.now)), tx.now)
     })
   })
 
@@ -54,9 +56,9 @@ fn answer_child(household: Household, child: Child) -> Verdict {
 }
 
 // This decides afresh, since another of the child's devices may have started the minute meanwhile.
-fn charge(edit state: State, child: Child, clock: WallClock) -> Verdict {
+fn charge(edit state: State, child: Child, activity: Activity, clock: WallClock) -> Verdict {
   usage = state.usage(child.name, clock.date)
-  decision = policy.decide(child.limits, usage, clock)
+  decision = policy.decide(child.limits, activity, usage, clock)
   if decision.usage != usage { state.record(child.name, clock.date, decision.usage) }
   decision.verdict
 }

@@ -1,8 +1,18 @@
 // The parent's lists of sites. A listed name covers itself and every name under it.
 import ./sites { Site }
 
-pub data Directory { always_open: Set<Text> = Set() }
+pub data Category { name: Text }
 
-pub fn Directory.is_always_open(self, site: Site) -> Bool {
-  site.domains().any(domain => @always_open.has(domain))
+pub data Directory { always_open: Set<Text> = Set(), categories: Map<Text, Category> = Map() }
+
+// What a request counts as, if its site isn't always open.
+pub data Activity { category: Category? }
+
+pub type Listing = always_open | limited(Activity)
+
+pub fn Directory.look_up(self, site: Site) -> Listing {
+  domains = site.domains()
+  if domains.any(domain => @always_open.has(domain)) { return :always_open }
+  closest = domains.find_where(domain => @categories.has(domain))
+  :limited(Activity { category: closest.map(at => @categories[domains[at]]) })
 }

@@ -11,10 +11,18 @@ const rules = """
   \{
     "time_zone": "Europe/Berlin",
     "always_open": ["wikipedia.org", "School.Example."],
+    "categories": [
+      \{"name": "games", "sites": ["roblox.com", "play.google.com"]},
+      \{"name": "video", "sites": ["youtube.com", "google.com"]}
+    ],
     "children": [
       \{"name": "Maya", "devices": ["tablet", "3C:22:FB:01:02:03"], "bedtime": "20:30-07:00"},
       \{"name": "Leo", "devices": ["phone"], "bedtime": "22:00-06:30"},
-      \{"name": "Ida", "devices": ["console", "watch"], "bedtime": "01:00-08:00", "daily_minutes": 3}
+      \{"name": "Ida", "devices": ["console", "watch"], "bedtime": "01:00-08:00", "daily_minutes": 3},
+      \{
+        "name": "Sam", "devices": ["desktop", "handheld"], "bedtime": "21:00-07:00",
+        "daily_minutes": 4, "category_minutes": \{"games": 2}
+      }
     ],
     "unrestricted_devices": ["laptop"]
   }
@@ -144,6 +152,35 @@ test "neither a power cut nor a clock that jumps gives time back" {
     start([])
     expect ask_at("10:00:00", "console", "a.org", day: 20).starts_with("YES 1 179 59 ")
     expect ask_at("09:00:00", "console", "a.org").starts_with("YES 1 119 59 ")
+  })
+}
+
+test "a category's allowance can run out while other sites stay open" {
+  with_server(() => {
+    expect ask_at("10:00:00", "desktop", "roblox.com")
+      == "YES 1 119 59 category-left You have 2 minutes left for games today."
+    expect ask_at("10:05:00", "handheld", "eu.play.google.com").starts_with("YES 1 59 59 ")
+    expect ask_at("10:10:00", "desktop", "roblox.com")
+      == "NO 1 0 59 category-used-up You have no more time for games today."
+    expect ask_at("10:15:00", "desktop", "google.com").starts_with("YES 1 119 59 daily-left")
+  })
+}
+
+test "a minute of two categories comes off the daily allowance once" {
+  with_server(() => {
+    expect ask_at("10:00:00", "desktop", "youtube.com").starts_with("YES 1 239 59 daily-left")
+    expect ask_at("10:00:40", "handheld", "roblox.com").starts_with("YES 1 119 19 category-left")
+    expect ask_at("11:00:00", "desktop", "a.org").starts_with("YES 1 179 59 daily-left")
+  })
+}
+
+test "the daily allowance also ends a category that has time left" {
+  with_server(() => {
+    for hour in 10..14 {
+      expect ask_at("{hour}:00:00", "desktop", "a.org").starts_with("YES")
+    }
+
+    expect ask_at("14:00:00", "desktop", "roblox.com").starts_with("NO 1 0 59 daily-used-up")
   })
 }
 

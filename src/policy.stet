@@ -1,16 +1,17 @@
 // Decides a question about a child's device. Nothing here waits or reads the clock.
+import ./directory { Activity }
 import ./hours { Hours, WallClock }
 import ./meter { Allowance }
 import ./usage { Usage }
 import ./verdict { Reason, Verdict, allows, max_reuse }
 
 // What the parent allows one child.
-pub data Limits { bedtime: Hours, daily: Allowance? }
+pub data Limits { bedtime: Hours, daily: Allowance?, categories: Map<Text, Allowance> }
 
 // `usage` is the child's usage with this request in it.
 pub data Decision { verdict: Verdict, usage: Usage }
 
-pub fn decide(limits: Limits, usage: Usage, clock: WallClock) -> Decision {
+pub fn decide(limits: Limits, activity: Activity, usage: Usage, clock: WallClock) -> Decision {
   claim if not allows(result.verdict.reason) { result.usage == usage }
   claim if allows(result.verdict.reason) {
     result.verdict.time_left is some(left)
@@ -24,6 +25,7 @@ pub fn decide(limits: Limits, usage: Usage, clock: WallClock) -> Decision {
     return refuse(:bedtime(limits.bedtime), usage, to_bedtime_edge)
   }
 
+  category = activity.category?.name
   var reason = Reason.until_bedtime(limits.bedtime), time_left = to_bedtime_edge
   if limits.daily is some(allowance) {
     left = usage.total.seconds_left(allowance, now)
@@ -37,9 +39,21 @@ pub fn decide(limits: Limits, usage: Usage, clock: WallClock) -> Decision {
     }
   }
 
-  // The router has to ask again when the paid minute ends, or further use would go uncounted.
-  charged = usage.after_request(now)
-  reuse = min(time_left, charged.total.paid_seconds(now))
+  if category is some(name) and limits.categories.get(name) is some(allowance) {
+    left = usage.meter_for(name).seconds_left(allowance, now)
+    if left == 0 {
+      return refuse(:category_used_up(name), usage, clock.seconds_to_midnight())
+    }
+
+    if left < time_left {
+      reason = :category_left(name)
+      time_left = left
+    }
+  }
+
+  // The router has to ask again when a paid minute ends, or further use would go uncounted.
+  charged = usage.after_request(category, now)
+  reuse = min(time_left, charged.paid_seconds(category, now))
   Decision { verdict: Verdict { reason, time_left, reuse }, usage: charged }
 }
 

@@ -3,23 +3,35 @@
 import json { Json }
 import settings
 import tzdata
-import ./directory { Directory }
+import ./directory { Category, Directory }
 import ./hours { Hours }
 import ./household { Child, Device, Household, Owner }
 import ./meter { Allowance }
 import ./policy { Limits }
 import ./sites { Site }
 
-type Name = Text where 1 <= it.size <= 64, "must be 1 to 64 bytes long"
+// A category's name is sent in replies, which are one line each.
+type Name = Text where is_name(it), "must be one line of 1 to 64 bytes"
+
+fn is_name(text: Str) -> Bool { 1 <= text.size <= 64 and text.bytes.all(byte => byte >= ' ') }
 
 data RulesFile is Json {
   time_zone: Text,
   always_open: List<Text> = [],
+  categories: List<CategoryEntry> = [],
   children: List<ChildEntry>,
   unrestricted_devices: List<Text> = [],
 }
 
-data ChildEntry { name: Name, devices: List<Text>, bedtime: Text, daily_minutes: Allowance? = none }
+data CategoryEntry { name: Name, sites: List<Text> }
+
+data ChildEntry {
+  name: Name,
+  devices: List<Text>,
+  bedtime: Text,
+  daily_minutes: Allowance? = none,
+  category_minutes: Map<Text, Allowance> = Map(),
+}
 
 pub type Mistake =
   | unknown_zone(Text)
@@ -27,6 +39,8 @@ pub type Mistake =
   | bad_device(Text)
   | bad_hours(Text)
   | repeated(Text)
+  | unknown_category(Text)
+  | already_open(site: Text, covered_by: Text)
 
 pub Mistake is Shown {
   fn text(self) -> LogLine {
@@ -36,6 +50,8 @@ pub Mistake is Shown {
       :bad_device(name) => "{name} isn't a device name such as 3c:22:fb:01:02:03"
       :bad_hours(text) => "{text} isn't two different times such as 20:30-07:00"
       :repeated(name) => "{name} is listed twice"
+      :unknown_category(name) => "{name} has minutes, but isn't a category"
+      :already_open(site, covered_by) => "{site} can't be limited while {covered_by} is always open"
     }
   }
 }
@@ -45,9 +61,31 @@ pub fn load(file: Path) -> Household { settings.json_file<RulesFile>(file).to_ho
 fn RulesFile.to_household(self) -> Household {
   Household {
     home: tzdata.load(@time_zone) else fail Mistake.unknown_zone(@time_zone),
-    directory: Directory { always_open: read_sites(@always_open) },
+    directory: @directory(),
     owners: @owners(),
   }
+}
+
+fn RulesFile.directory(self) -> Directory {
+  var lists = Directory { always_open: read_sites(@always_open) }, names = Set<Text>()
+  for entry in @categories {
+    if not names.add(entry.name) { fail Mistake.repeated(entry.name) }
+    for name in entry.sites {
+      add_site(edit lists, read_site(name), Category { name: entry.name })
+    }
+  }
+
+  lists
+}
+
+fn add_site(edit lists: Directory, site: Site, take category: Category) {
+  name = Text(site)
+  if site.domains().first_where(domain => lists.always_open.has(domain)) is some(domain) {
+    fail Mistake.already_open(name, domain)
+  }
+
+  if lists.categories.has(name) { fail Mistake.repeated(name) }
+  lists.categories[name] = category
 }
 
 fn RulesFile.owners(self) -> Map<Device, Owner> {
@@ -57,15 +95,19 @@ fn RulesFile.owners(self) -> Map<Device, Owner> {
     if not names.add(entry.name) { fail Mistake.repeated(entry.name) }
     add_devices(edit owners, entry.devices, :child(Child {
       name: entry.name,
-      limits: entry.limits(),
+      limits: entry.limits(@categories),
     }))
   }
 
   owners
 }
 
-fn ChildEntry.limits(self) -> Limits {
-  Limits { bedtime: read_hours(@bedtime), daily: @daily_minutes }
+fn ChildEntry.limits(self, categories: [CategoryEntry]) -> Limits {
+  for name, _ in @category_minutes {
+    if not categories.any(entry => entry.name == name) { fail Mistake.unknown_category(name) }
+  }
+
+  Limits { bedtime: read_hours(@bedtime), daily: @daily_minutes, categories: @category_minutes }
 }
 
 fn add_devices(edit owners: Map<Device, Owner>, names: [Text], owner: Owner) {
@@ -78,12 +120,6 @@ fn add_devices(edit owners: Map<Device, Owner>, names: [Text], owner: Owner) {
 
 fn read_hours(text: Str) -> Hours { Hours.read(text) else fail Mistake.bad_hours(text) }
 
-fn read_sites(names: [Text]) -> Set<Text> {
-  var found = Set<Text>()
-  for name in names {
-    site = Site.read(name) else fail Mistake.bad_site(name)
-    found.add(Text(site))
-  }
+fn read_site(name: Str) -> Site { Site.read(name) else fail Mistake.bad_site(name) }
 
-  found
-}
+fn read_sites(names: [Text]) -> Set<Text> { Set.of(names.map(name => Text(read_site(name)))) }

@@ -2,9 +2,13 @@ const sample = """
   \{
     "time_zone": "Europe/London",
     "always_open": ["wikipedia.org"],
+    "categories": [
+      \{"name": "games", "sites": ["roblox.com"]},
+      \{"name": "video", "sites": ["youtube.com"]}
+    ],
     "children": [
       \{"name": "Maya", "devices": ["tablet"], "bedtime": "20:30-07:00"},
-      \{"name": "Leo", "devices": ["phone"], "bedtime": "22:00-06:30"}
+      \{"name": "Leo", "devices": ["phone"], "bedtime": "22:00-06:30", "category_minutes": \{"games": 45}}
     ],
     "unrestricted_devices": ["laptop"]
   }
@@ -27,4 +31,22 @@ test "a device has one owner, and no two children have the same name" {
   expect read_with("phone", "TABLET") fails Mistake.repeated("TABLET")
   expect read_with("phone", "laptop") fails Mistake.repeated("laptop")
   expect read_with("Leo", "Maya") fails Mistake.repeated("Maya")
+}
+
+test "a site has one category, and no two categories have the same name" {
+  expect read_with("youtube.com", "Roblox.com.") fails Mistake.repeated("roblox.com")
+  expect read_with("video", "games") fails Mistake.repeated("games")
+}
+
+test "a limit that could never apply is refused" {
+  expect read_with(`"games": 45`, `"gaming": 45`) fails Mistake.unknown_category("gaming")
+  expect read_with("youtube.com", "en.wikipedia.org") fails Mistake.already_open(
+    "en.wikipedia.org",
+    "wikipedia.org",
+  )
+}
+
+test "an allowance fits in a day, and a name on one line" {
+  expect read_with("45", each("-1", "1441")) fails json.Error { .. }
+  expect read_with("video", each("", `two\nlines`)) fails json.Error { .. }
 }

@@ -2,10 +2,25 @@
 import time { UnixSeconds }
 import ./meter { Meter }
 
-pub data Usage { total: Meter = Meter {} }
+// A minute with both a game and a video in it counts once in `total`, and once in each category.
+pub data Usage { total: Meter = Meter {}, categories: Map<Text, Meter> = Map() }
 
-pub fn Usage.after_request(self, now: UnixSeconds) -> Usage {
-  Usage { total: @total.after_request(now) }
+pub fn Usage.meter_for(self, category: Str) -> Meter { @categories.get(category) else Meter {} }
+
+pub fn Usage.after_request(self, category: Text?, now: UnixSeconds) -> Usage {
+  var usage = Usage { ..self, total: @total.after_request(now) }
+  if category is some(name) { usage.categories[name] = @meter_for(name).after_request(now) }
+  usage
 }
 
-pub fn Usage.next_day(self) -> Usage { Usage { total: @total.next_day() } }
+// Returns how long further requests of this kind would cost nothing.
+pub fn Usage.paid_seconds(self, category: Text?, now: UnixSeconds) -> Size {
+  name = category else return @total.paid_seconds(now)
+  min(@total.paid_seconds(now), @meter_for(name).paid_seconds(now))
+}
+
+pub fn Usage.next_day(self) -> Usage {
+  var usage = Usage { total: @total.next_day() }
+  for name, category_meter in @categories { usage.categories[name] = category_meter.next_day() }
+  usage
+}

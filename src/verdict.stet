@@ -10,18 +10,22 @@ pub type Reason =
   | unrestricted
   | until_bedtime(Hours)
   | daily_left
+  | category_left(Text)
   | unknown_device
   | bedtime(Hours)
   | daily_used_up
+  | category_used_up(Text)
 
 pub table allows(reason: Reason) -> Bool {
-  :always_open      => true
-  :unrestricted     => true
-  :until_bedtime(_) => true
-  :daily_left       => true
-  :unknown_device   => false
-  :bedtime(_)       => false
-  :daily_used_up    => false
+  :always_open         => true
+  :unrestricted        => true
+  :until_bedtime(_)    => true
+  :daily_left          => true
+  :category_left(_)    => true
+  :unknown_device      => false
+  :bedtime(_)          => false
+  :daily_used_up       => false
+  :category_used_up(_) => false
 }
 
 // Both times are in seconds, and count from the start of the second in which it was decided.

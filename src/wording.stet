@@ -3,13 +3,15 @@ import ./hours { format_time }
 import ./verdict { Reason, Verdict }
 
 pub table code(reason: Reason) -> Str {
-  :always_open      => "always-open"
-  :unrestricted     => "unrestricted"
-  :until_bedtime(_) => "until-bedtime"
-  :daily_left       => "daily-left"
-  :unknown_device   => "unknown-device"
-  :bedtime(_)       => "bedtime"
-  :daily_used_up    => "daily-used-up"
+  :always_open         => "always-open"
+  :unrestricted        => "unrestricted"
+  :until_bedtime(_)    => "until-bedtime"
+  :daily_left          => "daily-left"
+  :category_left(_)    => "category-left"
+  :unknown_device      => "unknown-device"
+  :bedtime(_)          => "bedtime"
+  :daily_used_up       => "daily-used-up"
+  :category_used_up(_) => "category-used-up"
 }
 
 pub fn sentence(verdict: Verdict) -> Text {
@@ -18,9 +20,11 @@ pub fn sentence(verdict: Verdict) -> Text {
     :unrestricted => "This device has no limits."
     :until_bedtime(bedtime) => "This is open until bedtime, at {format_time(bedtime.from)}."
     :daily_left => "You have {minutes_left(verdict)} left today."
+    :category_left(name) => "You have {minutes_left(verdict)} left for {name} today."
     :unknown_device => "This device isn't on the family's list. Ask a parent to add it."
     :bedtime(bedtime) => "It's bedtime. You can go online again at {format_time(bedtime.until)}."
     :daily_used_up => "You have no more time online today."
+    :category_used_up(name) => "You have no more time for {name} today."
   }
 }
 
