@@ -3,10 +3,14 @@ import ./sites { Site }
 
 pub data Category { name: Text }
 
-pub data Directory { always_open: Set<Text> = Set(), categories: Map<Text, Category> = Map() }
+pub data Directory {
+  always_open: Set<Text> = Set(),
+  background: Set<Text> = Set(),
+  categories: Map<Text, Category> = Map(),
+}
 
 // What a request counts as, if its site isn't always open.
-pub data Activity { category: Category? }
+pub data Activity { category: Category?, is_background: Bool }
 
 pub type Listing = always_open | limited(Activity)
 
@@ -14,5 +18,11 @@ pub fn Directory.look_up(self, site: Site) -> Listing {
   domains = site.domains()
   if domains.any(domain => @always_open.has(domain)) { return :always_open }
   closest = domains.find_where(domain => @categories.has(domain))
-  :limited(Activity { category: closest.map(at => @categories[domains[at]]) })
+
+  // A category's site under a background name is real use, as a game on a vendor's domain is.
+  chatter = domains.find_where(domain => @background.has(domain))
+  :limited(Activity {
+    category: closest.map(at => @categories[domains[at]]),
+    is_background: chatter is some(at) and at <= (closest else domains.size),
+  })
 }

@@ -1,6 +1,7 @@
 fn sample() -> Directory {
   Directory {
     always_open: Set.of(["school.example"]),
+    background: Set.of(["example.com", "stats.play.example.com", "time.example"]),
     categories: Map.of_pairs([
       ("example.com", Category { name: "video" }),
       ("play.example.com", Category { name: "games" }),
@@ -13,10 +14,12 @@ fn look_up(name: Str) -> Listing {
   sample().look_up(Site.read(name) else panic("that isn't a site"))
 }
 
-fn category_of(name: Str) -> Text? {
+fn activity_of(name: Str) -> Activity {
   :limited(activity) = look_up(name) else panic("that site is always open")
-  activity.category?.name
+  activity
 }
+
+fn category_of(name: Str) -> Text? { activity_of(name).category?.name }
 
 test "the most specific category wins" {
   expect category_of("example.com") == "video"
@@ -33,4 +36,13 @@ test "only whole labels match" {
 
 test "the always-open list wins over any category" {
   expect look_up("games.school.example") is :always_open
+}
+
+test "a name is background chatter unless a category has a more specific one" {
+  expect activity_of("eu.time.example").is_background
+  expect activity_of("example.com").is_background
+  expect not activity_of("play.example.com").is_background
+  expect activity_of("stats.play.example.com").is_background
+  expect category_of("stats.play.example.com") == "games"
+  expect not activity_of("unlisted.example").is_background
 }

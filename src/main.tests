@@ -11,6 +11,7 @@ const rules = """
   \{
     "time_zone": "Europe/Berlin",
     "always_open": ["wikipedia.org", "School.Example."],
+    "background": ["metrics.roblox.com", "pool.ntp.org"],
     "categories": [
       \{"name": "games", "sites": ["roblox.com", "play.google.com"]},
       \{"name": "video", "sites": ["youtube.com", "google.com"]}
@@ -181,6 +182,22 @@ test "the daily allowance also ends a category that has time left" {
     }
 
     expect ask_at("14:00:00", "desktop", "roblox.com").starts_with("NO 1 0 59 daily-used-up")
+  })
+}
+
+test "background chatter is free, and is refused when real use would be" {
+  with_server(() => {
+    for hour in 10..15 {
+      expect ask_at("{hour}:00:00", "desktop", "metrics.roblox.com")
+        .starts_with("YES 1 119 59 category-left")
+    }
+
+    expect ask_at("15:00:00", "desktop", "roblox.com").starts_with("YES 1 119 59 ")
+    expect ask_at("15:01:00", "desktop", "roblox.com").starts_with("YES 1 59 59 ")
+    expect ask_at("15:01:45", "desktop", "metrics.roblox.com").starts_with("YES 1 14 14 ")
+    expect ask_at("15:02:00", "desktop", "metrics.roblox.com").starts_with("NO")
+    expect ask_at("15:03:00", "desktop", "pool.ntp.org").starts_with("YES 1 119 59 daily-left")
+    expect ask_at("21:00:00", "desktop", "pool.ntp.org").starts_with("NO 1 0 59 bedtime")
   })
 }
 

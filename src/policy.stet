@@ -12,7 +12,7 @@ pub data Limits { bedtime: Hours, daily: Allowance?, categories: Map<Text, Allow
 pub data Decision { verdict: Verdict, usage: Usage }
 
 pub fn decide(limits: Limits, activity: Activity, usage: Usage, clock: WallClock) -> Decision {
-  claim if not allows(result.verdict.reason) { result.usage == usage }
+  claim if activity.is_background or not allows(result.verdict.reason) { result.usage == usage }
   claim if allows(result.verdict.reason) {
     result.verdict.time_left is some(left)
       and result.verdict.reuse <= left
@@ -48,6 +48,13 @@ pub fn decide(limits: Limits, activity: Activity, usage: Usage, clock: WallClock
     if left < time_left {
       reason = :category_left(name)
       time_left = left
+    }
+  }
+
+  if activity.is_background {
+    return Decision {
+      verdict: Verdict { reason, time_left, reuse: min(time_left, max_reuse) },
+      usage,
     }
   }
 

@@ -18,6 +18,7 @@ fn is_name(text: Str) -> Bool { 1 <= text.size <= 64 and text.bytes.all(byte => 
 data RulesFile is Json {
   time_zone: Text,
   always_open: List<Text> = [],
+  background: List<Text> = [],
   categories: List<CategoryEntry> = [],
   children: List<ChildEntry>,
   unrestricted_devices: List<Text> = [],
@@ -67,7 +68,12 @@ fn RulesFile.to_household(self) -> Household {
 }
 
 fn RulesFile.directory(self) -> Directory {
-  var lists = Directory { always_open: read_sites(@always_open) }, names = Set<Text>()
+  var lists = Directory {
+    always_open: read_sites(@always_open),
+    background: read_sites(@background),
+  }
+
+  var names = Set<Text>()
   for entry in @categories {
     if not names.add(entry.name) { fail Mistake.repeated(entry.name) }
     for name in entry.sites {
