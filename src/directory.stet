@@ -1,7 +1,9 @@
 // The parent's lists of sites. A listed name covers itself and every name under it.
+import ./hours { Hours }
 import ./sites { Site }
 
-pub data Category { name: Text }
+// A category with `night_only` hours is for downloads that run while the child sleeps.
+pub data Category { name: Text, night_only: Hours? = none }
 
 pub data Directory {
   always_open: Set<Text> = Set(),

@@ -14,7 +14,8 @@ const rules = """
     "background": ["metrics.roblox.com", "pool.ntp.org"],
     "categories": [
       \{"name": "games", "sites": ["roblox.com", "play.google.com"]},
-      \{"name": "video", "sites": ["youtube.com", "google.com"]}
+      \{"name": "video", "sites": ["youtube.com", "google.com"]},
+      \{"name": "downloads", "sites": ["steamcontent.com"], "night_only": "00:30-06:00"}
     ],
     "children": [
       \{"name": "Maya", "devices": ["tablet", "3C:22:FB:01:02:03"], "bedtime": "20:30-07:00"},
@@ -198,6 +199,25 @@ test "background chatter is free, and is refused when real use would be" {
     expect ask_at("15:02:00", "desktop", "metrics.roblox.com").starts_with("NO")
     expect ask_at("15:03:00", "desktop", "pool.ntp.org").starts_with("YES 1 119 59 daily-left")
     expect ask_at("21:00:00", "desktop", "pool.ntp.org").starts_with("NO 1 0 59 bedtime")
+  })
+}
+
+test "big downloads wait for the night, and then cost nothing" {
+  with_server(() => {
+    expect ask_at("00:29:50", "desktop", "steamcontent.com")
+      == "NO 1 0 9 night-only The time for downloads is at night, from 00:30."
+    expect ask_at("00:30:00", "desktop", "steamcontent.com")
+      == "YES 1 19799 59 night This is open for downloads until 06:00."
+    expect ask("desktop", "roblox.com").starts_with("NO 1 0 59 bedtime")
+    expect ask_at("05:59:50", "desktop", "steamcontent.com").starts_with("YES 1 9 9 ")
+    expect ask_at("12:00:00", "desktop", "steamcontent.com").starts_with("NO 1 0 59 night-only")
+    expect ask_at("13:00:00", "desktop", "a.org").starts_with("YES 1 239 59 ")
+  })
+}
+
+test "a download that begins before bedtime is asked about again at bedtime" {
+  with_server(() => {
+    expect ask_at("00:59:50", "console", "steamcontent.com").starts_with("YES 1 18009 9 night")
   })
 }
 

@@ -12,6 +12,28 @@ pub data Limits { bedtime: Hours, daily: Allowance?, categories: Map<Text, Allow
 pub data Decision { verdict: Verdict, usage: Usage }
 
 pub fn decide(limits: Limits, activity: Activity, usage: Usage, clock: WallClock) -> Decision {
+  if activity.category is some(category) and category.night_only is some(night) {
+    return Decision {
+      verdict: decide_night_only(category.name, night, limits.bedtime, clock),
+      usage,
+    }
+  }
+
+  decide_timed(limits, activity, usage, clock)
+}
+
+fn decide_night_only(name: Str, night: Hours, bedtime: Hours, clock: WallClock) -> Verdict {
+  to_edge = night.seconds_to_edge(clock)
+  reuse = min(max_reuse, to_edge)
+  if not night.include(clock.second) { return verdict.refusal(:night_only(name, night), reuse) }
+  Verdict {
+    reason: :night(name, night),
+    time_left: to_edge,
+    reuse: min(reuse, bedtime.seconds_to_edge(clock)),
+  }
+}
+
+fn decide_timed(limits: Limits, activity: Activity, usage: Usage, clock: WallClock) -> Decision {
   claim if activity.is_background or not allows(result.verdict.reason) { result.usage == usage }
   claim if allows(result.verdict.reason) {
     result.verdict.time_left is some(left)

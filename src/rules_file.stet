@@ -24,7 +24,7 @@ data RulesFile is Json {
   unrestricted_devices: List<Text> = [],
 }
 
-data CategoryEntry { name: Name, sites: List<Text> }
+data CategoryEntry { name: Name, sites: List<Text>, night_only: Text? = none }
 
 data ChildEntry {
   name: Name,
@@ -41,6 +41,7 @@ pub type Mistake =
   | bad_hours(Text)
   | repeated(Text)
   | unknown_category(Text)
+  | minutes_at_night(Text)
   | already_open(site: Text, covered_by: Text)
 
 pub Mistake is Shown {
@@ -52,6 +53,7 @@ pub Mistake is Shown {
       :bad_hours(text) => "{text} isn't two different times such as 20:30-07:00"
       :repeated(name) => "{name} is listed twice"
       :unknown_category(name) => "{name} has minutes, but isn't a category"
+      :minutes_at_night(name) => "{name} has minutes, but a night_only category isn't timed"
       :already_open(site, covered_by) => "{site} can't be limited while {covered_by} is always open"
     }
   }
@@ -76,9 +78,12 @@ fn RulesFile.directory(self) -> Directory {
   var names = Set<Text>()
   for entry in @categories {
     if not names.add(entry.name) { fail Mistake.repeated(entry.name) }
-    for name in entry.sites {
-      add_site(edit lists, read_site(name), Category { name: entry.name })
+    category = Category {
+      name: entry.name,
+      night_only: entry.night_only.map(text => read_hours(text)),
     }
+
+    for name in entry.sites { add_site(edit lists, read_site(name), category) }
   }
 
   lists
@@ -110,7 +115,9 @@ fn RulesFile.owners(self) -> Map<Device, Owner> {
 
 fn ChildEntry.limits(self, categories: [CategoryEntry]) -> Limits {
   for name, _ in @category_minutes {
-    if not categories.any(entry => entry.name == name) { fail Mistake.unknown_category(name) }
+    category =
+      categories.first_where(entry => entry.name == name) else fail Mistake.unknown_category(name)
+    if category.night_only is not none { fail Mistake.minutes_at_night(name) }
   }
 
   Limits { bedtime: read_hours(@bedtime), daily: @daily_minutes, categories: @category_minutes }

@@ -4,7 +4,8 @@ const sample = """
     "always_open": ["wikipedia.org"],
     "categories": [
       \{"name": "games", "sites": ["roblox.com"]},
-      \{"name": "video", "sites": ["youtube.com"]}
+      \{"name": "video", "sites": ["youtube.com"]},
+      \{"name": "downloads", "sites": ["steamcontent.com"], "night_only": "01:00-06:00"}
     ],
     "children": [
       \{"name": "Maya", "devices": ["tablet"], "bedtime": "20:30-07:00"},
@@ -25,6 +26,7 @@ test "a misspelled value is refused" {
   expect read_with("wikipedia.org", "wikipedia.org/") fails Mistake.bad_site("wikipedia.org/")
   expect read_with("tablet", "my tablet") fails Mistake.bad_device("my tablet")
   expect read_with("20:30-07:00", "20:30") fails Mistake.bad_hours("20:30")
+  expect read_with("01:00-06:00", "night") fails Mistake.bad_hours("night")
 }
 
 test "a device has one owner, and no two children have the same name" {
@@ -40,6 +42,7 @@ test "a site has one category, and no two categories have the same name" {
 
 test "a limit that could never apply is refused" {
   expect read_with(`"games": 45`, `"gaming": 45`) fails Mistake.unknown_category("gaming")
+  expect read_with(`"games": 45`, `"downloads": 45`) fails Mistake.minutes_at_night("downloads")
   expect read_with("youtube.com", "en.wikipedia.org") fails Mistake.already_open(
     "en.wikipedia.org",
     "wikipedia.org",

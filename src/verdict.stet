@@ -11,10 +11,12 @@ pub type Reason =
   | until_bedtime(Hours)
   | daily_left
   | category_left(Text)
+  | night(category: Text, hours: Hours)
   | unknown_device
   | bedtime(Hours)
   | daily_used_up
   | category_used_up(Text)
+  | night_only(category: Text, hours: Hours)
 
 pub table allows(reason: Reason) -> Bool {
   :always_open         => true
@@ -22,10 +24,12 @@ pub table allows(reason: Reason) -> Bool {
   :until_bedtime(_)    => true
   :daily_left          => true
   :category_left(_)    => true
+  :night(_, _)         => true
   :unknown_device      => false
   :bedtime(_)          => false
   :daily_used_up       => false
   :category_used_up(_) => false
+  :night_only(_, _)    => false
 }
 
 // Both times are in seconds, and count from the start of the second in which it was decided.

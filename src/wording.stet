@@ -8,10 +8,12 @@ pub table code(reason: Reason) -> Str {
   :until_bedtime(_)    => "until-bedtime"
   :daily_left          => "daily-left"
   :category_left(_)    => "category-left"
+  :night(_, _)         => "night"
   :unknown_device      => "unknown-device"
   :bedtime(_)          => "bedtime"
   :daily_used_up       => "daily-used-up"
   :category_used_up(_) => "category-used-up"
+  :night_only(_, _)    => "night-only"
 }
 
 pub fn sentence(verdict: Verdict) -> Text {
@@ -21,10 +23,12 @@ pub fn sentence(verdict: Verdict) -> Text {
     :until_bedtime(bedtime) => "This is open until bedtime, at {format_time(bedtime.from)}."
     :daily_left => "You have {minutes_left(verdict)} left today."
     :category_left(name) => "You have {minutes_left(verdict)} left for {name} today."
+    :night(name, night) => "This is open for {name} until {format_time(night.until)}."
     :unknown_device => "This device isn't on the family's list. Ask a parent to add it."
     :bedtime(bedtime) => "It's bedtime. You can go online again at {format_time(bedtime.until)}."
     :daily_used_up => "You have no more time online today."
     :category_used_up(name) => "You have no more time for {name} today."
+    :night_only(name, night) => "The time for {name} is at night, from {format_time(night.from)}."
   }
 }
 
