@@ -7,7 +7,7 @@ import ./household { Child, Household }
 import ./policy
 import ./protocol { KeyHash, Question }
 import ./state { State, database }
-import ./verdict { Verdict }
+import ./verdict { Verdict, allows }
 
 // Questions that wait for a slow disk mustn't pile up until there's no room for the others.
 const save_timeout = 2s
@@ -28,6 +28,11 @@ pub fn reply_to(household: Household, key_hash: KeyHash, datagram: [u8]) -> Text
 }
 
 fn answer(household: Household, question: Question) -> Verdict {
+  // An always-open site gets a yes on any device, at any time, and whatever state the disk is in.
+  claim if any listed in household.directory.always_open { question.site.is_within(listed) } {
+    succeeds and allows(result.reason) and answer_child never called
+  }
+
   :limited(activity) =
     household.directory.look_up(question.site) else return verdict.unlimited(:always_open)
   match household.owners.get(question.device) {

@@ -17,11 +17,33 @@ pub data Activity { category: Category?, is_background: Bool }
 pub type Listing = always_open | limited(Activity)
 
 pub fn Directory.look_up(self, site: Site) -> Listing {
+  claim (result is :always_open) == any listed in @always_open { site.is_within(listed) }
+
+  // The category is that of the longest listed name that covers the site.
+  claim if result is :limited(activity) {
+    if activity.category is some(category) {
+      any listed, its_category in @categories {
+        site.is_within(listed) and its_category == category and every other, _ in @categories {
+          if site.is_within(other) { other.size <= listed.size }
+        }
+      }
+    } else {
+      every listed, _ in @categories { not site.is_within(listed) }
+    }
+  }
+
+  // It's chatter if a background name covers it, and no longer name in a category does.
+  claim if result is :limited(activity) {
+    activity.is_background == any listed in @background {
+      site.is_within(listed) and every other, _ in @categories {
+        if site.is_within(other) { other.size <= listed.size }
+      }
+    }
+  }
+
   domains = site.domains()
   if domains.any(domain => @always_open.has(domain)) { return :always_open }
   closest = domains.find_where(domain => @categories.has(domain))
-
-  // A category's site under a background name is real use, as a game on a vendor's domain is.
   chatter = domains.find_where(domain => @background.has(domain))
   :limited(Activity {
     category: closest.map(at => @categories[domains[at]]),

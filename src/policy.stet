@@ -1,7 +1,8 @@
 // Decides a question about a child's device. Nothing here waits or reads the clock.
+import time { UnixSeconds }
 import ./directory { Activity }
 import ./hours { Hours, WallClock }
-import ./meter { Allowance }
+import ./meter { Allowance, Meter }
 import ./usage { Usage }
 import ./verdict { Reason, Verdict, allows, max_reuse }
 
@@ -11,7 +12,72 @@ pub data Limits { bedtime: Hours, daily: Allowance?, categories: Map<Text, Allow
 // `usage` is the child's usage with this request in it.
 pub data Decision { verdict: Verdict, usage: Usage }
 
+spec fn night_hours(activity: Activity) -> Hours? {
+  if activity.category is some(category) { category.night_only } else { none }
+}
+
+spec fn has_time(used: Meter, limit: Allowance?, now: UnixSeconds) -> Bool {
+  allowance = limit else return true
+  used.minutes < allowance or (used.minutes == allowance and used.is_running(now))
+}
+
+// Whether the allowance covers what has been used, and `seconds` more.
+spec fn covers(limit: Allowance?, used: Meter, now: UnixSeconds, seconds: Int) -> Bool {
+  allowance = limit else return true
+  used.minutes <= allowance
+    and used.minutes * 60 - used.paid_seconds(now) + seconds <= allowance * 60
+}
+
 pub fn decide(limits: Limits, activity: Activity, usage: Usage, clock: WallClock) -> Decision {
+  spec now = clock.unix_time
+  spec is_yes = allows(result.verdict.reason)
+  spec is_timed = night_hours(activity) is none
+  spec is_bedtime = limits.bedtime.include(clock.second)
+
+  // The answer is yes exactly when it should be.
+  claim is_yes
+    == if night_hours(activity) is some(night) {
+      night.include(clock.second)
+    } else {
+      not is_bedtime
+        and has_time(usage.total, limits.daily, now)
+        and if activity.category is some(category) {
+          has_time(usage.meter_for(category.name), limits.categories.get(category.name), now)
+        }
+    }
+
+  // No permission outlasts bedtime, the night or an allowance.
+  claim if is_yes and not is_bedtime {
+    every wait in 0..result.verdict.reuse { not limits.bedtime.include_after(clock, wait) }
+  }
+
+  claim if is_yes {
+    result.verdict.time_left is some(left)
+      and 0 < result.verdict.reuse <= left
+      and if night_hours(activity) is some(night) {
+        every wait in 0..left { night.include_after(clock, wait) }
+      } else {
+        (every wait in 0..left { not limits.bedtime.include_after(clock, wait) })
+          and covers(limits.daily, result.usage.total, now, left)
+          and if activity.category is some(category) {
+            covers(
+              limits.categories.get(category.name),
+              result.usage.meter_for(category.name),
+              now,
+              left,
+            )
+          }
+      }
+  }
+
+  // Real use is counted, and is allowed only while it's paid for. Everything else is free.
+  claim if is_yes and is_timed and not activity.is_background {
+    result.usage == usage.after_request(activity.category?.name, now)
+      and result.verdict.reuse <= result.usage.paid_seconds(activity.category?.name, now)
+  } else {
+    result.usage == usage
+  }
+
   if activity.category is some(category) and category.night_only is some(night) {
     return Decision {
       verdict: decide_night_only(category.name, night, limits.bedtime, clock),
@@ -34,13 +100,6 @@ fn decide_night_only(name: Str, night: Hours, bedtime: Hours, clock: WallClock) 
 }
 
 fn decide_timed(limits: Limits, activity: Activity, usage: Usage, clock: WallClock) -> Decision {
-  claim if activity.is_background or not allows(result.verdict.reason) { result.usage == usage }
-  claim if allows(result.verdict.reason) {
-    result.verdict.time_left is some(left)
-      and result.verdict.reuse <= left
-      and every wait in 0..left { not limits.bedtime.include_after(clock, wait) }
-  }
-
   now = clock.unix_time
   to_bedtime_edge = limits.bedtime.seconds_to_edge(clock)
   if limits.bedtime.include(clock.second) {
@@ -89,4 +148,22 @@ fn decide_timed(limits: Limits, activity: Activity, usage: Usage, clock: WallClo
 // `lasts` is how long the reason will hold.
 fn refuse(take reason: Reason, usage: Usage, lasts: Size) -> Decision {
   Decision { verdict: verdict.refusal(reason, min(max_reuse, lasts)), usage }
+}
+
+// Two requests less than 60 seconds apart never add two minutes to the child's total, whatever
+// they're for and whichever devices they came from. This is here only to be proved.
+pub fn a_minute_is_charged_once(
+  limits: Limits,
+  usage: Usage,
+  first: Activity,
+  first_clock: WallClock,
+  second: Activity,
+  second_clock: WallClock,
+) -> Bool {
+  require 0 <= Int(second_clock.unix_time) - Int(first_clock.unix_time) < 60
+  claim result
+
+  after_first = decide(limits, first, usage, first_clock).usage
+  after_second = decide(limits, second, after_first, second_clock).usage
+  Int(after_second.total.minutes) <= Int(usage.total.minutes) + 1
 }

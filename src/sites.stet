@@ -18,12 +18,35 @@ fn is_label(label: Str) -> Bool {
 
 pub fn Site.read(name: Str) -> Site? { Site.of(name.trim_suffix(".").lower_ascii()) }
 
+// Whether this site is `domain` or is under it, as "a.b.org" is under "b.org" but "ab.org" isn't.
+pub spec fn Site.is_within(self, domain: Str) -> Bool {
+  name = Text(self)
+  at = name.size - domain.size
+  domain.size > 0
+    and at >= 0
+    and name.bytes[at..] == domain.bytes
+    and (at == 0 or name[at - 1] == '.')
+}
+
 // Returns each name that covers this site, longest first. For "a.b.org" those are "a.b.org",
 // "b.org" and "org".
 pub fn Site.domains(self) -> List<Text> {
+  claim every domain: Text { result.has(domain) == @is_within(domain) }
+  claim every i in 0..result.size {
+    every j in 0..i { result[j].size > result[i].size }
+  }
+
   name = Text(self)
   var found = List<Text>()
   for at in 0..name.size {
+    invariant every domain: Text {
+      found.has(domain) == (@is_within(domain) and domain.size > name.size - at)
+    }
+
+    invariant every i in 0..found.size {
+      found[i].size > name.size - at and every j in 0..i { found[j].size > found[i].size }
+    }
+
     if at == 0 or name[at - 1] == '.' { found.push(name[at..]) }
   }
 

@@ -8,6 +8,12 @@ pub data Usage { total: Meter = Meter {}, categories: Map<Text, Meter> = Map() }
 pub fn Usage.meter_for(self, category: Str) -> Meter { @categories.get(category) else Meter {} }
 
 pub fn Usage.after_request(self, category: Text?, now: UnixSeconds) -> Usage {
+  claim result.total == @total.after_request(now)
+  claim every name: Text {
+    result.meter_for(name)
+      == if category == some(name) { @meter_for(name).after_request(now) } else { @meter_for(name) }
+  }
+
   var usage = Usage { ..self, total: @total.after_request(now) }
   if category is some(name) { usage.categories[name] = @meter_for(name).after_request(now) }
   usage
