@@ -21,6 +21,8 @@ pub State is saved_state.Stored {
   }
 }
 
+pub fn State.new() -> State { State {} }
+
 pub fn State.usage(self, child: Str, date: time.Date) -> Usage {
   if @days.get((child, date)) is some(today) { return today }
   eve = date.plus_days(-1) else return Usage {}
