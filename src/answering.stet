@@ -1,6 +1,6 @@
 // Takes a datagram from the router, and works out the reply.
-import tasks
 import server/rules
+import server/slots
 import ./directory { Activity }
 import ./hours { WallClock }
 import ./household { Child, Household }
@@ -9,8 +9,11 @@ import ./protocol { KeyHash, Question }
 import ./state { State, database }
 import ./verdict { Verdict, allows }
 
-// Questions that wait for a slow disk mustn't pile up until there's no room for the others.
-const save_timeout = 2s
+// A save can't be abandoned, so if the disk hangs, questions would pile up until there was no task
+// left for an always-open site. This is well under the number of tasks that the server allows.
+const waiting_saves = slots.Limit { name: "saves", max_per_key: 256 }
+
+data DiskIsBehind {}
 
 // Returns none if the datagram gets no reply.
 pub fn reply_to(household: Household, key_hash: KeyHash, datagram: [u8]) -> Text? {
@@ -51,11 +54,11 @@ fn answer_child(household: Household, child: Child, activity: Activity) -> Verdi
   decision = policy.decide(child.limits, activity, usage, clock)
   if decision.usage == usage { return decision.verdict.as_sent(now, Clock.now()) }
 
-  (charged, charged_at) = tasks.limit_waits(save_timeout, () => {
+  (charged, charged_at) = slots.try_run(waiting_saves, "", () => {
     database.change(rules.no_caller(), (state, tx) => {
       (charge(edit state, child, activity, WallClock.at(household.home, tx.now)), tx.now)
     })
-  })
+  }) else fail DiskIsBehind {}
 
   charged.as_sent(charged_at, Clock.now())
 }

@@ -2,7 +2,8 @@
 import tasks
 import time
 import server/scenarios {
-  checkpoint, move_clock, power_loss, start, run_command, send_sigterm, udp_connect_to, write_bytes,
+  checkpoint, move_clock, power_loss, set_disk_fault, wait, start, run_command, send_sigterm,
+  udp_connect_to, write_bytes,
 }
 
 with scenarios
@@ -218,6 +219,59 @@ test "big downloads wait for the night, and then cost nothing" {
 test "a download that begins before bedtime is asked about again at bedtime" {
   with_server(() => {
     expect ask_at("00:59:50", "console", "steamcontent.com").starts_with("YES 1 18009 9 night")
+  })
+}
+
+// This runs many times, each with a different crash, power cut or disk fault inside `simulate`.
+test "whatever fails, a minute that was granted stays charged, and only once" {
+  with_server(() => {
+    set_clock("10:00:00")
+    reply = simulate(() => ask("console", "a.org"))
+    expect not reply.starts_with("NO")
+
+    later = ask_at("11:00:00", "console", "a.org")
+    was_charged = later.starts_with("YES 1 119 59 ")
+    was_dropped = later.starts_with("YES 1 179 59 ")
+    expect was_charged or (was_dropped and not reply.starts_with("YES"))
+  })
+}
+
+test "a failing disk grants no minutes, and blocks no always-open site" {
+  with_server(() => {
+    set_clock("10:00:00")
+    set_disk_fault(each(:full, :error))
+    expect ask("console", "a.org") == "ERROR 1 not-saved"
+    expect ask("console", "wikipedia.org").starts_with("YES")
+    wait(5m)
+    expect ask("console", "wikipedia.org").starts_with("YES")
+
+    set_disk_fault(:ok)
+    wait(1m)
+    expect ask("console", "a.org").starts_with("YES")
+  })
+}
+
+test "time spent waiting for the disk comes off the permission" {
+  with_server(() => {
+    set_disk_fault(:slow(1s))
+    expect ask_at("20:29:50", "tablet", "a.org").starts_with("YES 1 8 8 ")
+  })
+}
+
+test "while a sync hangs, only so many questions wait for it, and always-open sites don't" {
+  with_server(() => {
+    set_clock("10:00:00")
+    set_disk_fault(:slow(20s))
+    udp_connect_to("router", 8090)
+    for _ in 0..256 {
+      expect write_bytes("router", "ASK 1 sesame console a.org", 1ms).bytes() == []
+    }
+
+    expect ask("console", "a.org") == "ERROR 1 not-saved"
+    expect ask("console", "wikipedia.org").starts_with("YES")
+
+    wait(20s)
+    expect send("").starts_with("YES 1 159 39 ")
   })
 }
 
