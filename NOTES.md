@@ -14,3 +14,14 @@
 5. No permission outlasts the remaining allowance, and a restart gives no time back.
 6. A child who has time left, outside bedtime, isn't refused a site that the time is for.
 7. A site counts toward the most specific category that covers it.
+
+## Other rules that a user would notice
+- A site in no category counts toward the daily total only.
+- A background name doesn't cover a longer name that's in a category. If the same name is in both, it's background.
+- A minute that runs over midnight is charged to the day that it began in.
+- Times in a reply are rounded down, so in a permission's last second, or after a very slow save, a yes has 0 seconds of reuse.
+- If a new minute can't be saved, or 256 questions are already waiting for the disk, the reply is `ERROR not-saved`. A save that failed may still have charged its one minute.
+- Lowering an allowance takes effect on the minutes already used today. Usage is kept under the child's and the category's names, so renaming either starts its day afresh.
+- If the server's clock is set back to before the running minute began, the next request starts another.
+- Each day's count of minutes is kept for good. Site names are never saved or logged.
+- Time zone rules are built into the program, so rebuild it if the country changes its clocks.

@@ -53,3 +53,9 @@ test "an allowance fits in a day, and a name on one line" {
   expect read_with("45", each("-1", "1441")) fails json.Error { .. }
   expect read_with("video", each("", `two\nlines`)) fails json.Error { .. }
 }
+
+const example: [u8] = embed "../rules.example.json"
+
+test "the example file has no mistakes" {
+  expect json.decode_strict<RulesFile>(example).to_household().owners.size == 3
+}
