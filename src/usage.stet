@@ -21,6 +21,9 @@ pub fn Usage.after_request(self, category: Text?, now: UnixSeconds) -> Usage {
 
 // Returns how long further requests of this kind would cost nothing.
 pub fn Usage.paid_seconds(self, category: Text?, now: UnixSeconds) -> Size {
+  claim result <= @total.paid_seconds(now)
+  claim if category is some(name) { result <= @meter_for(name).paid_seconds(now) }
+
   name = category else return @total.paid_seconds(now)
   min(@total.paid_seconds(now), @meter_for(name).paid_seconds(now))
 }
