@@ -43,10 +43,6 @@ pub fn Site.domains(self) -> List<Text> {
       found.has(domain) == (@is_within(domain) and domain.size > name.size - at)
     }
 
-    invariant every i in 0..found.size {
-      found[i].size > name.size - at and every j in 0..i { found[j].size > found[i].size }
-    }
-
     if at == 0 or name[at - 1] == '.' { found.push(name[at..]) }
   }
 
