@@ -55,8 +55,10 @@ fn answer_child(household: Household, child: Child, activity: Activity) -> Verdi
   if decision.usage == usage { return decision.verdict.as_sent(now, Clock.now()) }
 
   (charged, charged_at) = slots.try_run(waiting_saves, "", () => {
-    database.change(rules.no_caller(), (state, tx) => {
-      (charge(edit state, child, activity, WallClock.at(household.home, tx.now)), tx.now)
+    database.change(rules.no_caller(), (state, _) => {
+      // The change's own `now` won't do, since it stands still when the clock is set back a little.
+      turn = Clock.now()
+      (charge(edit state, child, activity, WallClock.at(household.home, turn)), turn)
     })
   }) else fail DiskIsBehind {}
 

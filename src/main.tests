@@ -158,6 +158,29 @@ test "neither a power cut nor a clock that jumps gives time back" {
   })
 }
 
+// The store's own clock stands still through a step of up to a minute, so both sides of that
+// matter.
+test "once the clock is set back to before the running minute, a request starts another" {
+  (set_back_to, a_minute_later) = each(
+    ("15:59:59", "16:00:59"),
+    ("15:59:01", "16:00:01"),
+    ("15:59:00", "16:00:00"),
+    ("15:58:59", "15:59:59"),
+  )
+  with_server(() => {
+    expect ask_at("16:00:00", "console", "a.org").starts_with("YES 1 179 59 ")
+    expect ask_at(set_back_to, "console", "a.org").starts_with("YES 1 119 59 ")
+    expect ask_at(a_minute_later, "console", "a.org").starts_with("YES 1 59 59 ")
+  })
+}
+
+test "a sibling's minute doesn't hold the clock still once it's set back" {
+  with_server(() => {
+    expect ask_at("20:30:10", "phone", "a.org").starts_with("YES")
+    expect ask_at("20:29:40", "tablet", "a.org").starts_with("YES 1 19 19 until-bedtime")
+  })
+}
+
 test "a category's allowance can run out while other sites stay open" {
   with_server(() => {
     expect ask_at("10:00:00", "desktop", "roblox.com")
