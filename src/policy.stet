@@ -28,6 +28,42 @@ spec fn covers(limit: Allowance?, used: Meter, now: UnixSeconds, seconds: Int) -
     and used.minutes * 60 - used.paid_seconds(now) + seconds <= allowance * 60
 }
 
+// Whether the verdict's reason is true. A yes has to name a limit that's reached just as its time
+// left ends, and a no has to name the first of bedtime, the total and the category that applies.
+spec fn is_explained(
+  given: Verdict,
+  limits: Limits,
+  activity: Activity,
+  usage: Usage,
+  clock: WallClock,
+) -> Bool {
+  now = clock.unix_time
+  left = given.time_left else return false
+  if activity.category is some(category) and category.night_only is some(night) {
+    return match given.reason {
+      :night(name, hours) =>
+        name == category.name and hours == night and not night.include_after(clock, left)
+      :night_only(name, hours) => name == category.name and hours == night
+      else => false
+    }
+  }
+
+  is_bedtime = limits.bedtime.include(clock.second)
+  match given.reason {
+    :until_bedtime(hours) => hours == limits.bedtime and hours.include_after(clock, left)
+    :daily_left => not covers(limits.daily, usage.total, now, left + 1)
+    :category_left(name) => activity.category?.name == some(name)
+      and not covers(limits.categories.get(name), usage.meter_for(name), now, left + 1)
+    :bedtime(hours) => hours == limits.bedtime and is_bedtime
+    :daily_used_up => not is_bedtime and not has_time(usage.total, limits.daily, now)
+    :category_used_up(name) => activity.category?.name == some(name)
+      and not is_bedtime
+      and has_time(usage.total, limits.daily, now)
+      and not has_time(usage.meter_for(name), limits.categories.get(name), now)
+    else => false
+  }
+}
+
 pub fn decide(limits: Limits, activity: Activity, usage: Usage, clock: WallClock) -> Decision {
   spec now = clock.unix_time
   spec is_yes = allows(result.verdict.reason)
@@ -69,6 +105,10 @@ pub fn decide(limits: Limits, activity: Activity, usage: Usage, clock: WallClock
           }
       }
   }
+
+  // Nor does one end early, or blame the wrong limit.
+  claim is_explained(result.verdict, limits, activity, usage, clock)
+  claim if not is_yes { result.verdict.time_left == some(0) }
 
   // Real use is counted, and is allowed only while it's paid for. Everything else is free.
   claim if is_yes and is_timed and not activity.is_background {

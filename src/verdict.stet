@@ -47,12 +47,26 @@ pub fn refusal(take reason: Reason, reuse: Size = max_reuse) -> Verdict {
   Verdict { reason, time_left: 0, reuse }
 }
 
+// Whether `sent` is what's left at `now`, in whole seconds, of a span that was `decided` earlier.
+// It ends no later than the span, and less than a second sooner. If the clock has been set back
+// meanwhile, it's the whole span.
+spec fn is_rest_of(sent: Int, span: Int, decided: Moment, now: Moment) -> Bool {
+  rest_in_micros = min((decided.seconds() + span) * 1_000_000 - now.micros(), span * 1_000_000)
+  sent * 1_000_000 <= max(rest_in_micros, 0) < (sent + 1) * 1_000_000
+}
+
 // Returns the verdict as it should be sent, given when it was decided and the time now. The router
 // counts from when it gets the reply, so the time that has passed is taken off, rounded up.
 pub fn Verdict.as_sent(self, decided: Moment, now: Moment) -> Verdict {
   claim result.reason == @reason and result.reuse <= @reuse
   claim result.reuse == 0
     or now.micros() + result.reuse * 1_000_000 <= (decided.seconds() + @reuse) * 1_000_000
+  claim is_rest_of(result.reuse, @reuse, decided, now)
+  claim if @time_left is some(left) {
+    result.time_left is some(sent) and is_rest_of(sent, left, decided, now)
+  } else {
+    result.time_left is none
+  }
 
   // The clock may have been set back meanwhile.
   passed = max(now.micros().ceil_div(1_000_000) - decided.seconds(), 0)
