@@ -33,14 +33,21 @@ pub fn WallClock.at(home: zone.Zone, now: Moment) -> WallClock {
 
 // If the clocks change first, this stops there, since that may change the date too.
 pub fn WallClock.seconds_to_midnight(self) -> Size {
+  claim result > 0 and every wait in 0..result { @is_today_after(wait) }
+
   min(day - @second, @next_change?.after else day)
 }
 
-// What the clocks will show in `wait` seconds.
-pub spec fn WallClock.second_after(self, wait: Int) -> Int {
+// How far past the start of today the clocks will be in `wait` seconds.
+spec fn WallClock.reading_after(self, wait: Int) -> Int {
   shift = if @next_change is some(change) and wait >= change.after { Int(change.shift) } else { 0 }
-  (@second + wait + shift).floor_mod(day)
+  @second + wait + shift
 }
+
+// What the clocks will show in `wait` seconds.
+pub spec fn WallClock.second_after(self, wait: Int) -> Int { @reading_after(wait).floor_mod(day) }
+
+pub spec fn WallClock.is_today_after(self, wait: Int) -> Bool { 0 <= @reading_after(wait) < day }
 
 // These hours include `from` but not `until`, and pass midnight if `until` is the earlier.
 pub data Hours { from: SecondOfDay, until: SecondOfDay } where from != until

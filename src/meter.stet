@@ -18,6 +18,10 @@ pub spec fn Meter.is_running(self, now: UnixSeconds) -> Bool {
   @latest_start is some(start) and Int(start) <= Int(now) < Int(start) + 60
 }
 
+pub spec fn Meter.starts_after(self, now: UnixSeconds) -> Bool {
+  @latest_start is some(start) and Int(start) > Int(now)
+}
+
 // Returns what's left of the running minute. One that starts in the future doesn't count, or
 // setting the clock back would give free time.
 pub fn Meter.paid_seconds(self, now: UnixSeconds) -> Size {

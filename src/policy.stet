@@ -64,6 +64,16 @@ spec fn is_explained(
   }
 }
 
+// Whether nothing that could lift this refusal happens in the next `wait` seconds.
+spec fn still_applies(reason: Reason, clock: WallClock, wait: Int) -> Bool {
+  match reason {
+    :bedtime(bedtime) => bedtime.include_after(clock, wait)
+    :night_only(_, night) => not night.include_after(clock, wait)
+    :daily_used_up | :category_used_up(_) => clock.is_today_after(wait)
+    else => false
+  }
+}
+
 pub fn decide(limits: Limits, activity: Activity, usage: Usage, clock: WallClock) -> Decision {
   spec now = clock.unix_time
   spec is_yes = allows(result.verdict.reason)
@@ -109,6 +119,13 @@ pub fn decide(limits: Limits, activity: Activity, usage: Usage, clock: WallClock
   // Nor does one end early, or blame the wrong limit.
   claim is_explained(result.verdict, limits, activity, usage, clock)
   claim if not is_yes { result.verdict.time_left == some(0) }
+
+  // No refusal is reused past the end of bedtime, midnight or the start of the night.
+  claim if not is_yes {
+    every wait in 0..result.verdict.reuse { still_applies(result.verdict.reason, clock, wait) }
+  }
+
+  claim 0 < result.verdict.reuse <= 60
 
   // Real use is counted, and is allowed only while it's paid for. Everything else is free.
   claim if is_yes and is_timed and not activity.is_background {
@@ -206,4 +223,28 @@ pub fn a_minute_is_charged_once(
   after_first = decide(limits, first, usage, first_clock).usage
   after_second = decide(limits, second, after_first, second_clock).usage
   Int(after_second.total.minutes) <= Int(usage.total.minutes) + 1
+}
+
+// A router that reuses a refusal never blocks a child who would by then get a yes. Their usage
+// can be anything once the day has changed.
+pub proof fn a_reused_refusal_is_still_right(
+  limits: Limits,
+  activity: Activity,
+  usage: Usage,
+  clock: WallClock,
+  later_usage: Usage,
+  later_clock: WallClock,
+) {
+  spec wait = Int(later_clock.unix_time) - Int(clock.unix_time)
+
+  require wait >= 0 and later_clock.second == clock.second_after(wait)
+  require if clock.is_today_after(wait) { identical(later_usage, usage) }
+
+  // If the clock was set back, it may come round to a minute that's already paid for.
+  require usage.has_no_minute_after(clock.unix_time)
+
+  claim if decide(limits, activity, usage, clock) returns first
+      and decide(limits, activity, later_usage, later_clock) returns later {
+    allows(first.verdict.reason) or wait >= first.verdict.reuse or not allows(later.verdict.reason)
+  }
 }

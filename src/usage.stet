@@ -7,6 +7,10 @@ pub data Usage { total: Meter = Meter {}, categories: Map<Text, Meter> = Map() }
 
 pub fn Usage.meter_for(self, category: Str) -> Meter { @categories.get(category) else Meter {} }
 
+pub spec fn Usage.has_no_minute_after(self, now: UnixSeconds) -> Bool {
+  not @total.starts_after(now) and every name: Text { not @meter_for(name).starts_after(now) }
+}
+
 pub fn Usage.after_request(self, category: Text?, now: UnixSeconds) -> Usage {
   claim result.total == @total.after_request(now)
   claim every name: Text {
