@@ -18,7 +18,34 @@ pub data WallClock {
   next_change: ClockChange?,
 }
 
+// The household's time at `moment`, in seconds from when its clocks showed the start of 1970.
+spec fn local_seconds(home: zone.Zone, moment: Moment) -> Int {
+  moment.seconds() + home.offset_at(moment).seconds
+}
+
+// Dates stop at the years 0 and 9999, and the library lets a zone be over a week from UTC.
+spec fn is_in_calendar(moment: Moment) -> Bool {
+  time.min_millis + 8 * day * 1000 <= moment.ms() <= time.max_millis - 8 * day * 1000
+}
+
 pub fn WallClock.at(home: zone.Zone, now: Moment) -> WallClock {
+  spec midnight = time.epoch_day(result.date) * day
+  claim if is_in_calendar(now) {
+    Int(result.unix_time) == now.seconds() and midnight + result.second == local_seconds(home, now)
+  }
+
+  // What it predicts is what the clocks will show, up to and including their next change. Every
+  // real zone changes on a whole second.
+  claim every later: Moment {
+    if is_in_calendar(now)
+        and now <= later
+        and (if home.next_change(now) is some(change) {
+          later <= change and change.micros() % 1_000_000 == 0
+        }) {
+      midnight + result.reading_after(later.seconds() - now.seconds()) == local_seconds(home, later)
+    }
+  }
+
   local = home.to_local(now)
   WallClock {
     unix_time: time.UnixSeconds.of(now),
