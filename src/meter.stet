@@ -53,4 +53,12 @@ pub fn Meter.after_request(self, now: UnixSeconds) -> Meter {
 }
 
 // A minute that's running at midnight was paid for by the day that it began in.
-pub fn Meter.next_day(self) -> Meter { Meter { minutes: 0, latest_start: @latest_start } }
+pub fn Meter.next_day(self) -> Meter {
+  claim result.is_carried_over_from(self)
+
+  Meter { minutes: 0, latest_start: @latest_start }
+}
+
+pub spec fn Meter.is_carried_over_from(self, eve: Meter) -> Bool {
+  @minutes == 0 and @latest_start == eve.latest_start
+}

@@ -24,6 +24,16 @@ pub State is saved_state.Stored {
 pub fn State.new() -> State { State {} }
 
 pub fn State.usage(self, child: Str, date: time.Date) -> Usage {
+  // It comes from that child's rows alone. A new day starts with no minutes used, and with any
+  // minute that was running at midnight still paid for.
+  claim if @days.row((child, date)) is some(today) {
+    identical(result, today)
+  } else if date.plus_days(-1) is some(eve) and @days.row((child, eve)) is some(yesterday) {
+    result.is_carried_over_from(yesterday)
+  } else {
+    result == Usage {}
+  }
+
   if @days.get((child, date)) is some(today) { return today }
   eve = date.plus_days(-1) else return Usage {}
   @days.get((child, eve))?.next_day() else Usage {}

@@ -5,7 +5,15 @@ import ./meter { Meter }
 // A minute with both a game and a video in it counts once in `total`, and once in each category.
 pub data Usage { total: Meter = Meter {}, categories: Map<Text, Meter> = Map() }
 
-pub fn Usage.meter_for(self, category: Str) -> Meter { @categories.get(category) else Meter {} }
+pub fn Usage.meter_for(self, category: Str) -> Meter {
+  claim if @categories.has(category) {
+    result == @categories[category]
+  } else {
+    result.minutes == 0 and result.latest_start is none
+  }
+
+  @categories.get(category) else Meter {}
+}
 
 pub spec fn Usage.has_no_minute_after(self, now: UnixSeconds) -> Bool {
   not @total.starts_after(now) and every name: Text { not @meter_for(name).starts_after(now) }
@@ -32,7 +40,14 @@ pub fn Usage.paid_seconds(self, category: Text?, now: UnixSeconds) -> Size {
   min(@total.paid_seconds(now), @meter_for(name).paid_seconds(now))
 }
 
+pub spec fn Usage.is_carried_over_from(self, eve: Usage) -> Bool {
+  @total.is_carried_over_from(eve.total)
+    and every name: Text { @meter_for(name).is_carried_over_from(eve.meter_for(name)) }
+}
+
 pub fn Usage.next_day(self) -> Usage {
+  claim result.is_carried_over_from(self)
+
   var usage = Usage { total: @total.next_day() }
   for name, category_meter in @categories { usage.categories[name] = category_meter.next_day() }
   usage
