@@ -2,6 +2,7 @@
 import time
 import server/saved_state
 import server/store
+import ./meter { Meter }
 import ./usage { Usage }
 
 // Past days are kept, so that a clock that jumps to another date and back gives no time back.
@@ -14,11 +15,44 @@ pub const database = saved_state.Database<State>.new()
 pub State is saved_state.Stored {
   fn rules(before: State, after: State, edit tx: saved_state.Tx) {
     minutes_are_kept = after.days.all_changes(before.days, (_, earlier, later) => {
-      (later?.total.minutes else 0) >= (earlier?.total.minutes else 0)
+      keeps_minutes(earlier else Usage {}, later else Usage {})
     })
 
-    tx.guard_rule("a day's minutes are never given back", minutes_are_kept)
+    kept_minutes = tx.keeps_rule("a day's minutes are never given back", minutes_are_kept)
+    proved require kept_minutes
+
+    is_charged_once = after.days.all_changes(before.days, ((child, date), _, later) => {
+      later is some(usage) and charges_once(before.usage(child, date), usage)
+    })
+
+    kept_once = tx.keeps_rule("a minute is charged only once", is_charged_once)
+    proved require kept_once
+
+    is_one_row = after.days.all_changes(before.days, (key, _, _) => {
+      after.days.all_changes(before.days, (other, _, _) => other == key)
+    })
+
+    kept_one_row = tx.keeps_rule("a change is to one day of one child", is_one_row)
+    proved require kept_one_row
   }
+}
+
+fn keeps_minutes(earlier: Usage, later: Usage) -> Bool {
+  later.total.minutes >= earlier.total.minutes
+    and earlier.categories.all((name, used) => later.meter_for(name).minutes >= used.minutes)
+}
+
+fn charges_once(earlier: Usage, later: Usage) -> Bool {
+  is_fair_step(earlier.total, later.total)
+    and later.categories.all((name, used) => is_fair_step(earlier.meter_for(name), used))
+}
+
+// A meter either stays as it is, or gains one minute that doesn't begin during the one before.
+fn is_fair_step(earlier: Meter, later: Meter) -> Bool {
+  if later == earlier { return true }
+  start = later.latest_start else return false
+  was_paid = earlier.latest_start is some(paid) and 0 <= Int(start) - Int(paid) < 60
+  Int(later.minutes) == Int(earlier.minutes) + 1 and not was_paid
 }
 
 pub fn State.new() -> State { State {} }
