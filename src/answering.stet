@@ -1,5 +1,7 @@
 // Takes a datagram from the router, and works out the reply.
+import zone { Zone }
 import server/rules
+import server/saved_state
 import server/slots
 import ./directory { Activity }
 import ./hours { WallClock }
@@ -14,6 +16,9 @@ import ./verdict { Verdict, allows }
 const waiting_saves = slots.Limit { name: "saves", max_per_key: 256 }
 
 data DiskIsBehind {}
+
+// A verdict, and when it was reached.
+data Decided { verdict: Verdict, at: Moment }
 
 // Returns none if the datagram gets no reply.
 pub fn reply_to(household: Household, key_hash: KeyHash, datagram: [u8]) -> Text? {
@@ -36,39 +41,119 @@ fn answer(household: Household, question: Question) -> Verdict {
     succeeds and allows(result.reason) and answer_child never called
   }
 
+  // Any other site is decided for the device's own child, who is the only one charged.
+  spec listing = household.directory.look_up(question.site)
+  spec owner = household.owners.get(question.device)
+  claim before answer_child(home, child, activity) {
+    identical(home, household.home)
+      and identical(owner, some(:child(child)))
+      and listing == :limited(activity)
+  }
+
+  claim match (listing, owner) {
+    (:always_open, _) => succeeds and result.reason is :always_open
+    (_, none) => succeeds and result.reason is :unknown_device
+    (_, some(:unrestricted)) => succeeds and result.reason is :unrestricted
+    (_, some(:child(_))) => if succeeds {
+      answer_child returned result
+    } else {
+      answer_child failed _
+    }
+  }
+
   :limited(activity) =
     household.directory.look_up(question.site) else return verdict.unlimited(:always_open)
   match household.owners.get(question.device) {
     none => verdict.refusal(:unknown_device)
     some(:unrestricted) => verdict.unlimited(:unrestricted)
-    some(:child(child)) => answer_child(household, child, activity)
+    some(:child(child)) => answer_child(household.home, child, activity)
   }
 }
 
 // A yes is sent only once its minute is on disk. Most questions start no minute, and are answered
 // from what's saved, without waiting for the disk.
-fn answer_child(household: Household, child: Child, activity: Activity) -> Verdict {
-  now = Clock.now()
-  clock = WallClock.at(household.home, now)
-  usage = database.state().usage(child.name, clock.date)
-  decision = policy.decide(child.limits, activity, usage, clock)
-  if decision.usage == usage { return decision.verdict.as_sent(now, Clock.now()) }
+fn answer_child(home: Zone, child: Child, activity: Activity) -> Verdict {
+  // Both ways to an answer are asked about this child and this activity.
+  claim before decide_if_free(state, its_home, who, what) {
+    identical(its_home, home)
+      and identical(who, child)
+      and what == activity
+      and any saved_state.Database<State>.state(_) returned saved { identical(state, saved.value) }
+  }
 
-  (charged, charged_at) = slots.try_run(waiting_saves, "", () => {
+  claim before charge(_, its_home, who, what) {
+    identical(its_home, home) and identical(who, child) and what == activity
+  }
+
+  // The answer is a decision that costs nothing, or else one whose cost has been saved.
+  claim if succeeds {
+    any as_of_now(decided) returned sent {
+      sent == result
+        and (decide_if_free returned some(decided)
+          or (charge returned decided
+            and saved_state.Database<State>.change<Decided> returned decided))
+    }
+  }
+
+  // It fails only if a minute had to be saved, and the save failed or had no slot.
+  claim if fails {
+    decide_if_free returned none
+      and (slots.try_run<Decided> returned none or saved_state.Database.change failed _)
+  }
+
+  if decide_if_free(database.state(), home, child, activity) is some(free) {
+    return as_of_now(free)
+  }
+
+  charged = slots.try_run(waiting_saves, "", () => {
     database.change(rules.no_caller(), (state, _) => {
-      // The change's own `now` won't do, since it stands still when the clock is set back a little.
-      turn = Clock.now()
-      (charge(edit state, child, activity, WallClock.at(household.home, turn)), turn)
+      // What the store saves is what `charge` left.
+      claim any charge(left) returned given { given == result and identical(left, state) }
+
+      charge(edit state, home, child, activity)
     })
   }) else fail DiskIsBehind {}
 
-  charged.as_sent(charged_at, Clock.now())
+  as_of_now(charged)
+}
+
+// Returns none if the request would start a minute.
+fn decide_if_free(state: State, home: Zone, child: Child, activity: Activity) -> Decided? {
+  claim any Clock.now() returned at {
+    clock = WallClock.at(home, at)
+    usage = state.usage(child.name, clock.date)
+    due = policy.decide(child.limits, activity, usage, clock)
+    result == if due.usage == usage { some(Decided { verdict: due.verdict, at }) } else { none }
+  }
+
+  at = Clock.now()
+  clock = WallClock.at(home, at)
+  usage = state.usage(child.name, clock.date)
+  decision = policy.decide(child.limits, activity, usage, clock)
+  if decision.usage == usage { Decided { verdict: decision.verdict, at } } else { none }
 }
 
 // This decides afresh, since another of the child's devices may have started the minute meanwhile.
-fn charge(edit state: State, child: Child, activity: Activity, clock: WallClock) -> Verdict {
+fn charge(edit state: State, home: Zone, child: Child, activity: Activity) -> Decided {
+  // A change's own `now` won't do, since it stands still when the clock is set back a little.
+  claim Clock.now returned result.at
+
+  // The verdict and the usage that's saved are one decision's, for this child and this day.
+  spec then = WallClock.at(home, result.at)
+  spec due = policy.decide(child.limits, activity, (old state).usage(child.name, then.date), then)
+  claim result.verdict == due.verdict and state.usage(child.name, then.date) == due.usage
+  claim state.differs_only_at(old state, child.name, then.date)
+
+  at = Clock.now()
+  clock = WallClock.at(home, at)
   usage = state.usage(child.name, clock.date)
   decision = policy.decide(child.limits, activity, usage, clock)
   if decision.usage != usage { state.record(child.name, clock.date, decision.usage) }
-  decision.verdict
+  Decided { verdict: decision.verdict, at }
+}
+
+fn as_of_now(decided: Decided) -> Verdict {
+  claim any Clock.now() returned now { result == decided.verdict.as_sent(decided.at, now) }
+
+  decided.verdict.as_sent(decided.at, Clock.now())
 }

@@ -1,5 +1,5 @@
 // Runs one child's questions through the lookup, the policy and the stored usage.
-import zone
+import clock { FakeClock }
 import ./directory { Category, Directory }
 import ./hours { Hours }
 import ./policy { Limits }
@@ -35,8 +35,9 @@ fn ask(edit state: State, visit: Visit, now: Int) -> Verdict {
 
   site = Site.read(visit.site) else panic("that isn't a site")
   :limited(activity) = lists.look_up(site) else panic("no site is always open")
-  clock = WallClock.at(zone.Zone.new_utc(), Moment.from_seconds(now))
-  charge(edit state, Child { name: "Maya", limits }, activity, clock)
+  with Clock = FakeClock { ms: now * 1000, frozen: true } {
+    charge(edit state, Zone.new_utc(), Child { name: "Maya", limits }, activity).verdict
+  }
 }
 
 // The model keeps the start of every minute that was charged.

@@ -13,7 +13,11 @@ import ./answering
 import ./household { Household }
 import ./protocol { KeyHash }
 import ./rules_file
-import ./state { database }
+import ./state { State, database }
+
+// The saved minutes change only through `charge`, whose claims say how.
+claim never uses saved_state.Database.change except [answering.answer_child]
+claim never uses State.record except [answering.charge]
 
 // A longer datagram is dropped. This fits the longest question, with a key of over 600 bytes.
 const max_datagram_size = 1024

@@ -73,6 +73,10 @@ pub fn State.usage(self, child: Str, date: time.Date) -> Usage {
   @days.get((child, eve))?.next_day() else Usage {}
 }
 
+pub spec fn State.differs_only_at(self, was: State, child: Str, date: time.Date) -> Bool {
+  identical(self, was) or @days.differs_only_at(was.days, (child, date))
+}
+
 pub fn State.record(edit self, child: Str, date: time.Date, take usage: Usage) {
   @days.put((child, date), usage)
 }
