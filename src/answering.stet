@@ -1,4 +1,5 @@
 // Takes a datagram from the router, and works out the reply.
+import sha256
 import zone { Zone }
 import server/rules
 import server/saved_state
@@ -8,6 +9,7 @@ import ./hours { WallClock }
 import ./household { Child, Household }
 import ./policy
 import ./protocol { KeyHash, Question }
+import ./sites { Site }
 import ./state { State, database }
 import ./verdict { Verdict, allows }
 
@@ -20,8 +22,47 @@ data DiskIsBehind {}
 // A verdict, and when it was reached.
 data Decided { verdict: Verdict, at: Moment }
 
+spec fn is_always_open(household: Household, site: Site) -> Bool {
+  any listed in household.directory.always_open { site.is_within(listed) }
+}
+
 // Returns none if the datagram gets no reply.
 pub fn reply_to(household: Household, key_hash: KeyHash, datagram: [u8]) -> Text? {
+  // Nothing is looked up or charged but the question in this datagram, and only if it has the key.
+  claim before answer(its_household, question) {
+    identical(its_household, household) and protocol.parse(datagram, key_hash) returned question
+  }
+
+  // The reply puts that question's answer into words, under its id.
+  claim if protocol.id_of(datagram) is some(id) {
+    result is some(reply)
+      and ((any answer() returned given { reply == protocol.answer_line(id, given) })
+        or (any protocol.parse(its_datagram, its_hash) failed problem {
+          its_datagram == datagram
+            and its_hash == key_hash
+            and reply == protocol.error_line(id, problem)
+        })
+        or (answer failed _ and reply == protocol.error_line(id, :not_saved)))
+  } else {
+    result is none and answer never called
+  }
+
+  // So nothing between the datagram and the reply can block an always-open site.
+  claim if protocol.id_of(datagram) is not none
+      and protocol.parse(datagram, key_hash) returns question
+      and is_always_open(household, question.site) {
+    result is some(reply) and reply.starts_with("YES ")
+  }
+
+  // Whoever lacks the key learns nothing of it, or of the household, but that their guess is wrong.
+  spec words = datagram.word_list()
+  claim if protocol.id_of(datagram) is some(id)
+      and (words.size != 5 or sha256.sha256(words[2]) != key_hash) {
+    answer never called
+      and result
+        == some(if words.size == 5 { "ERROR {id} wrong-key\n" } else { "ERROR {id} malformed\n" })
+  }
+
   id = try protocol.id_of(datagram)
   question = protocol.parse(datagram, key_hash) catch problem {
     return protocol.error_line(id, problem)
@@ -37,7 +78,7 @@ pub fn reply_to(household: Household, key_hash: KeyHash, datagram: [u8]) -> Text
 
 fn answer(household: Household, question: Question) -> Verdict {
   // An always-open site gets a yes on any device, at any time, and whatever state the disk is in.
-  claim if any listed in household.directory.always_open { question.site.is_within(listed) } {
+  claim if is_always_open(household, question.site) {
     succeeds and allows(result.reason) and answer_child never called
   }
 

@@ -19,6 +19,9 @@ import ./state { State, database }
 claim never uses saved_state.Database.change except [answering.answer_child]
 claim never uses State.record except [answering.charge]
 
+// Nothing is sent but the replies.
+claim never uses Udp except [net.listen_udp, Udp.receive, respond]
+
 // A longer datagram is dropped. This fits the longest question, with a key of over 600 bytes.
 const max_datagram_size = 1024
 
@@ -39,16 +42,31 @@ fn receive(socket: net.Socket) -> tasks.Next<Datagram> {
   }
 }
 
+fn respond(socket: net.Socket, household: Household, key_hash: KeyHash, datagram: Datagram) {
+  // What's sent is this datagram's reply, to its sender, and no reply is held back.
+  claim before Udp.reply(_, to, bytes) {
+    identical(to, datagram.sender)
+      and any answering.reply_to(its_household, its_hash, question) returned some(reply) {
+        identical(its_household, household)
+          and its_hash == key_hash
+          and question == datagram.bytes
+          and bytes == reply.bytes
+      }
+  }
+
+  claim answering.reply_to returned none or Udp.reply called
+
+  if answering.reply_to(household, key_hash, datagram.bytes) is some(reply) {
+    _ = Udp.reply(socket, datagram.sender, reply)  // If it's lost, the router asks again.
+  }
+}
+
 // Each question has a task of its own. Returns false if the socket failed.
 fn answer_until_canceled(socket: net.Socket, household: Household, key_hash: KeyHash) -> Bool {
   tasks.workers<Datagram>(
     limits: tasks.request_limits,
     () => receive(socket),
-    datagram => {
-      if answering.reply_to(household, key_hash, datagram.bytes) is some(reply) {
-        _ = Udp.reply(socket, datagram.sender, reply)  // If it's lost, the router asks again.
-      }
-    },
+    datagram => respond(socket, household, key_hash, datagram),
   )
   tasks.is_canceled()
 }

@@ -28,12 +28,32 @@ pub table Problem | code: Str {
 // Returns none for a datagram that isn't meant as a question. It gets no reply, since two servers
 // that replied to each other's errors would never stop.
 pub fn id_of(datagram: [u8]) -> Id? {
+  spec words = datagram.word_list()
+  claim if words.size >= 2 and words[0] == "ASK".bytes and words[1].utf8() is some(tag) {
+    result == Id.of(tag)
+  } else {
+    result is none
+  }
+
   [verb, id, ..] = datagram.words().list()[..] else return none
   if verb != "ASK" { return none }
   Id.of(try id.utf8())
 }
 
 pub fn parse(datagram: [u8], key_hash: KeyHash) -> Question fails Problem {
+  spec words = datagram.word_list()
+  claim if words.size != 5 {
+    fails :malformed
+  } else if sha256.sha256(words[2]) != key_hash {
+    fails :wrong_key
+  } else if words[3].utf8() is some(device_name) and words[4].utf8() is some(site_name) {
+    match (Device.read(device_name), Site.read(site_name)) {
+      (none, _) => fails :bad_device
+      (_, none) => fails :bad_site
+      (some(device), some(site)) => succeeds and result.device == device and result.site == site
+    }
+  }
+
   [_, _, key, device, site] = datagram.words().list()[..] else fail :malformed
   if not sha256.constant_time_eq(sha256.sha256(key), key_hash) { fail :wrong_key }
   Question {
@@ -43,6 +63,12 @@ pub fn parse(datagram: [u8], key_hash: KeyHash) -> Question fails Problem {
 }
 
 pub fn answer_line(id: Id, verdict: Verdict) -> Text {
+  // Everything that the router acts on is the verdict's, in the order that README.md gives.
+  spec start = if allows(verdict.reason) { "YES {id}".bytes } else { "NO {id}".bytes }
+  spec left = if verdict.time_left is some(seconds) { " {seconds}".bytes } else { " -".bytes }
+  spec rest = " {verdict.reuse} {wording.code(verdict.reason)} ".bytes
+  claim result.bytes.starts_with(start + left + rest)
+
   word = if allows(verdict.reason) { "YES" } else { "NO" }
   time_left = if verdict.time_left is some(seconds) { "{seconds}" } else { "-" }
   reason = "{wording.code(verdict.reason)} {wording.sentence(verdict)}"
