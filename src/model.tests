@@ -1,0 +1,213 @@
+// Compares the real server's replies with a plain model of the rules, for two children in Berlin,
+// through midnight, the clock changes, restarts and a clock that's set back. The model shares no
+// code with the server.
+import random
+import server/scenarios { kill, move_clock, power_loss, start, udp_connect_to, write_bytes }
+import ./main
+
+with scenarios
+
+// Several of these hours begin or end between 02:00 and 03:00, which the clocks skip or repeat.
+const rules = """
+  \{
+    "time_zone": "Europe/Berlin",
+    "always_open": ["school.example.com"],
+    "background": ["stats.play.example.com", "time.example.org"],
+    "categories": [
+      \{"name": "games", "sites": ["play.example.com"]},
+      \{"name": "video", "sites": ["example.com"]},
+      \{"name": "downloads", "sites": ["get.play.example.com"], "night_only": "01:30-02:45"}
+    ],
+    "children": [
+      \{
+        "name": "Ida", "devices": ["console", "watch"], "bedtime": "02:30-04:00",
+        "daily_minutes": 5, "category_minutes": \{"games": 2}
+      },
+      \{
+        "name": "Sam", "devices": ["desktop"], "bedtime": "23:00-02:15",
+        "category_minutes": \{"games": 3, "video": 1}
+      }
+    ],
+    "unrestricted_devices": ["laptop"]
+  }
+  """
+
+// The same rules again. Times of day are written as on a clock, so 230 is 02:30.
+table Kid | bedtime: (Int, Int) | daily: Int? | games: Int? | video: Int? {
+  ida     | (230, 400)          | 5           | 2           | none
+  sam     | (2300, 215)         | none        | 3           | 1
+}
+
+const night = (130, 245)
+
+table Gadget | kid: Kid? {
+  console    | :ida
+  watch      | :ida
+  desktop    | :sam
+  laptop     | none
+  stranger   | none
+}
+
+type Count = daily | games | video
+
+table Visit    | site: Str                | category: Count? | is_chatter: Bool {
+  homework     | "www.school.example.com" | none             | false
+  download     | "get.play.example.com"   | none             | false
+  game         | "eu.play.example.com"    | :games           | false
+  game_chatter | "stats.play.example.com" | :games           | true
+  video        | "replay.example.com"     | :video           | false
+  other        | "example.org"            | none             | false
+  chatter      | "time.example.org"       | none             | true
+}
+
+// Berlin's clocks change at 01:00 UTC on 28 March and 31 October 2027.
+const spring = 1_806_195_600
+const autumn = 1_824_944_400
+
+fn local(now: Int) -> Int {
+  now + if spring <= now < autumn { 7200 } else { 3600 }
+}
+
+fn is_clock_change(now: Int) -> Bool { now == spring or now == autumn }
+
+fn day_of(now: Int) -> Int { local(now) / 86_400 }
+
+fn time_of(now: Int) -> Int { local(now) / 3600 % 24 * 100 + local(now) / 60 % 60 }
+
+fn is_in(hours: (Int, Int), now: Int) -> Bool {
+  (from, until) = hours
+  if from < until { from <= time_of(now) < until } else { not (until <= time_of(now) < from) }
+}
+
+// Returns the seconds until the next whole minute that passes the test.
+fn seconds_until(now: Int, has_come: fn(Int) -> Bool) -> Int {
+  var then = now / 60 * 60 + 60
+  while not has_come(then) { then += 60 }
+  then - now
+}
+
+fn seconds_to_edge(hours: (Int, Int), now: Int) -> Int {
+  seconds_until(now, then => is_in(hours, then) != is_in(hours, now))
+}
+
+data Minute { kid: Kid, count: Count, start: Int }
+
+// The model keeps every minute that was charged, in order.
+data Model { minutes: List<Minute> = [] }
+
+fn Model.seconds_paid(self, kid: Kid, count: Count, now: Int) -> Int {
+  latest = @minutes.last_where(it => it.kid == kid and it.count == count) else return 0
+  if latest.start <= now < latest.start + 60 { latest.start + 60 - now } else { 0 }
+}
+
+fn Model.seconds_allowed(self, kid: Kid, count: Count, now: Int) -> Int? {
+  allowance = try match count {
+    :daily => kid.daily
+    :games => kid.games
+    :video => kid.video
+  }
+
+  used =
+    @minutes.count(it => it.kid == kid and it.count == count and day_of(it.start) == day_of(now))
+  (allowance - used) * 60 + @seconds_paid(kid, count, now)
+}
+
+// The questions are asked part of the way into a second, which the reply rounds away.
+fn yes(code: Str, left: Int, reuse: Int) -> Text {
+  "YES 1 {left - 1} {min(min(left, reuse), 60) - 1} {code} "
+}
+
+fn no(code: Str, lasts: Int) -> Text { "NO 1 0 {min(lasts, 60) - 1} {code} " }
+
+// Returns the reply, up to its sentence.
+fn Model.ask(edit self, gadget: Gadget, visit: Visit, now: Int) -> Text {
+  if visit is :homework { return "YES 1 - 60 always-open " }
+  if gadget is :laptop { return "YES 1 - 60 unrestricted " }
+  kid = gadget.kid else return "NO 1 0 60 unknown-device "
+  to_bedtime_edge = seconds_to_edge(kid.bedtime, now)
+  if visit is :download {
+    if not is_in(night, now) { return no("night-only", seconds_to_edge(night, now)) }
+    return yes("night", seconds_to_edge(night, now), to_bedtime_edge)
+  }
+
+  if is_in(kid.bedtime, now) { return no("bedtime", to_bedtime_edge) }
+  var counts: List<Count> = [:daily], code: Text = "until-bedtime", left = to_bedtime_edge
+  if visit.category is some(category) { counts.push(category) }
+  for count in counts {
+    limit = if count is :daily { "daily" } else { "category" }
+    allowed = @seconds_allowed(kid, count, now) else continue
+    if allowed == 0 {
+      // A change of the clocks could change the date, so a refusal stops at one too.
+      lasts = seconds_until(now, then => day_of(then) != day_of(now) or is_clock_change(then))
+      return no("{limit}-used-up", lasts)
+    }
+
+    if allowed < left {
+      code = "{limit}-left"
+      left = allowed
+    }
+  }
+
+  if visit.is_chatter { return yes(code, left, 60) }
+  var paid = 60
+  for count in counts {
+    if @seconds_paid(kid, count, now) == 0 { @minutes.push(Minute { kid, count, start: now }) }
+    paid = min(paid, @seconds_paid(kid, count, now))
+  }
+
+  yes(code, left, paid)
+}
+
+fn ask_server(gadget: Gadget, visit: Visit, now: Int) -> Text {
+  udp_connect_to("router", 8090)
+  move_clock(Moment.from_seconds(now) + 100ms - Clock.now())
+  write_bytes("router", "ASK 1 sesame {gadget.name} {visit.site}", 5s).bytes().utf8_lossy()
+}
+
+// Whether some rule's hours, or the day, or summer time, begins or ends then.
+fn is_landmark(then: Int) -> Bool {
+  [0, 130, 215, 230, 245, 400, 2300].has(time_of(then)) or is_clock_change(then)
+}
+
+fn pick(edit rng: random.Rng, seconds: [Int]) -> Int { seconds[rng.below(seconds.size)] }
+
+// Returns when the next question is asked. main.tests sets the clock back over midnight.
+fn next_time(edit rng: random.Rng, now: Int) -> Int {
+  match rng.below(20) {
+    0 | 1 => now + 120 + seconds_until(now + 120, is_landmark) - pick(edit rng, [0, 1, 30, 61, 120])
+    2 => max(now - pick(edit rng, [1, 30, 59, 60, 61]), now - local(now) % 86_400)
+    else => now + pick(edit rng, [0, 0, 1, 1, 10, 29, 59, 60])
+  }
+}
+
+// Asks random questions from the evening before a clock change, and returns the replies' codes.
+fn compare(seed: u64, clock_change: Int, questions: Int) -> Set<Text> {
+  var rng = random.new(seed), model = Model {}, now = clock_change - 5 * 3600, codes = Set<Text>()
+  scenarios.run(
+    main.main,
+    settings: ["ROUTER_KEY=sesame", "--listen", "127.0.0.1:8090", "--rules", "rules.json"],
+    files: [("rules.json", rules)],
+    () => for _ in 0..questions {
+      if rng.below(25) == 0 {
+        if rng.below(2) == 0 { kill() } else { power_loss() }
+        start([])
+      }
+
+      now = next_time(edit rng, now)
+      gadget = Gadget.all[pick(edit rng, [0, 0, 0, 1, 1, 2, 2, 2, 2, 3, 4])]
+      visit = Visit.all[rng.below(Visit.all.size)]
+      expected = model.ask(gadget, visit, now)
+      expect ask_server(gadget, visit, now).starts_with(expected)
+      codes.add(expected.words().get(4) else panic("a reply has a code"))
+    },
+  )
+  codes
+}
+
+test "the server agrees with a plain model" (seed: u64, is_spring: Bool) {
+  _ = compare(seed, if is_spring { spring } else { autumn }, 120)
+}
+
+test "a long comparison meets all eleven codes" {
+  expect compare(1, each(spring, autumn), 600).size == 11
+}
