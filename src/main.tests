@@ -31,11 +31,13 @@ const rules = """
   }
   """
 
+const stricter_rules: Text = rules.replace(`"daily_minutes": 3`, `"daily_minutes": 1`)
+
 fn with_server(scenario: fn()) {
   scenarios.run(
     main,
     settings: ["ROUTER_KEY=sesame", "--listen", "127.0.0.1:8090", "--rules", "rules.json"],
-    files: [("rules.json", rules)],
+    files: [("rules.json", rules), ("stricter.json", stricter_rules)],
     scenario,
   )
 }
@@ -181,6 +183,24 @@ test "a sibling's minute doesn't hold the clock still once it's set back" {
   })
 }
 
+test "each day keeps its own minutes when the clock is set back over midnight" {
+  with_server(() => {
+    expect ask_at("00:00:10", "console", "a.org", day: 9).starts_with("YES 1 179 59 ")
+    expect ask_at("23:59:50", "console", "a.org").starts_with("YES 1 179 59 ")
+    expect ask_at("00:00:05", "console", "a.org", day: 9).starts_with("YES 1 119 59 ")
+  })
+}
+
+test "a lowered allowance applies to the minutes already used, even in a running one" {
+  with_server(() => {
+    expect ask_at("10:00:00", "console", "a.org").starts_with("YES 1 179 59 ")
+    expect ask_at("10:01:00", "console", "a.org").starts_with("YES 1 119 59 ")
+    start(["--listen", "127.0.0.1:8090", "--rules", "stricter.json"])
+    expect ask_at("10:01:10", "console", "a.org").starts_with("NO 1 0 59 daily-used-up")
+    expect ask_at("10:00:00", "console", "a.org", day: 9).starts_with("YES 1 59 59 ")
+  })
+}
+
 test "a category's allowance can run out while other sites stay open" {
   with_server(() => {
     expect ask_at("10:00:00", "desktop", "roblox.com")
@@ -256,6 +276,48 @@ test "whatever fails, a minute that was granted stays charged, and only once" {
     was_charged = later.starts_with("YES 1 119 59 ")
     was_dropped = later.starts_with("YES 1 179 59 ")
     expect was_charged or (was_dropped and not reply.starts_with("YES"))
+  })
+}
+
+test "whatever fails, devices and siblings that ask at once each keep just their own minute" {
+  with_server(() => {
+    set_clock("10:00:00")
+    questions = ["desktop roblox.com", "handheld play.google.com", "console a.org"]
+
+    // If the date jumped between two of them, they would rightly be different minutes.
+    replies = simulate(except: [:clock_jump], () => {
+      tasks.map_index(3, i => send("ASK 1 sesame {questions[i]}", from: "router-{i}"))
+    })
+
+    expect not replies.any(reply => reply.starts_with("NO"))
+    (sam_had_yes, ida_had_yes) = (replies[..2].any(is_yes), is_yes(replies[2]))
+
+    sam = (left_at_11("desktop", "pool.ntp.org"), left_at_11("desktop", "metrics.roblox.com"))
+    expect sam == (179, 59) or (sam == (239, 119) and not sam_had_yes)
+    ida = left_at_11("console", "pool.ntp.org")
+    expect ida == 119 or (ida == 179 and not ida_had_yes)
+  })
+}
+
+// Asking about chatter shows the seconds that are left, without using any.
+fn left_at_11(device: Str, chatter: Str) -> Int {
+  ask_at("11:00:00", device, chatter).words().get(2)?.to_int() else panic("no time left")
+}
+
+fn is_yes(reply: Str) -> Bool { reply.starts_with("YES") }
+
+test "a second device gets no yes from a minute that isn't on disk yet" {
+  with_server(() => {
+    set_clock("10:00:00")
+    set_disk_fault(:slow(20s))
+    for device in ["console", "watch"] {
+      expect send("ASK 1 sesame {device} a.org", from: device) == ""
+    }
+
+    wait(10s)
+    for device in ["console", "watch"] {
+      expect send("", from: device).starts_with("YES 1 159 39 ")
+    }
   })
 }
 
