@@ -2,8 +2,8 @@
 import tasks
 import time
 import server/scenarios {
-  checkpoint, move_clock, power_loss, set_disk_fault, wait, start, run_command, send_sigterm,
-  udp_connect_to, write_bytes,
+  checkpoint, count_writes_containing, move_clock, power_loss, set_disk_fault, wait, start,
+  run_command, send_sigterm, udp_connect_to, write_bytes,
 }
 
 with scenarios
@@ -377,6 +377,36 @@ test "only the router's key is accepted" {
   })
 }
 
+test "a question without the key costs nothing, and tells nothing about the child" {
+  with_server(() => {
+    set_clock("10:00:00")
+    for device in ["console", "laptop", "stranger", "tab/let"] {
+      expect send("ASK 1 guess {device} a.org") == "ERROR 1 wrong-key"
+    }
+
+    expect left_at_11("console", "pool.ntp.org") == 179
+  })
+}
+
+test "neither a site's name nor the key is saved or logged, even when a save fails" {
+  with_server(() => {
+    since = checkpoint()
+    expect ask_at("10:00:00", "desktop", "private.roblox.com").starts_with("YES")
+    expect ask("console", "private.example").starts_with("YES")
+    expect ask("console", "private..example") == "ERROR 1 bad-site"
+    expect send("ASK 1 sesame! console private.example") == "ERROR 1 wrong-key"
+    set_disk_fault(:full)
+    expect ask_at("11:00:00", "console", "private.example") == "ERROR 1 not-saved"
+
+    for text in ["private", "roblox", "sesame"] {
+      expect count_writes_containing(text) == 0 and not since.was_logged(text)
+    }
+
+    // These show that both searches can find something.
+    expect count_writes_containing("games") > 0 and since.was_logged("couldn't save a minute")
+  })
+}
+
 test "the server doesn't start without a key" {
   scenarios.run(main, autostart: false, files: [("rules.json", rules)], () => {
     outcome = run_command("--listen 127.0.0.1:8090 --rules rules.json")
@@ -394,12 +424,30 @@ test "a datagram that isn't a question gets no reply" {
   })
 }
 
+test "a datagram that's too long is dropped, and not cut down to an always-open name" {
+  with_server(() => {
+    longest = "ASK 1 sesame stranger{"wikipedia.org".pad_start(1003)}"
+    expect longest.size == 1024 and send(longest).starts_with("YES")
+    expect send("{longest}.") == ""
+    expect send("{longest}.evil.example") == ""
+  })
+}
+
 test "a mistake in the rules stops the server from starting" {
   files: List<(Str, [u8])> = [("rules.json", rules.replace("wikipedia", "*.wikipedia"))]
   scenarios.run(main, autostart: false, files: files, () => {
     outcome = run_command("ROUTER_KEY=sesame --listen 127.0.0.1:8090 --rules rules.json")
     expect outcome.exit_code == 2
     expect outcome.stderr.contains("*.wikipedia.org")
+  })
+}
+
+test "a misspelled limit stops the server from starting, and doesn't just go unenforced" {
+  files: List<(Str, [u8])> = [("rules.json", rules.replace("daily_minutes", "daily_minute"))]
+  scenarios.run(main, autostart: false, files: files, () => {
+    outcome = run_command("ROUTER_KEY=sesame --listen 127.0.0.1:8090 --rules rules.json")
+    expect outcome.exit_code == 2
+    expect outcome.stderr.contains("daily_minute")
   })
 }
 
