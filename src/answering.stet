@@ -93,8 +93,9 @@ fn answer(household: Household, question: Question) -> Verdict {
 
   claim match (listing, owner) {
     (:always_open, _) => succeeds and result.reason is :always_open
-    (_, none) => succeeds and result.reason is :unknown_device
-    (_, some(:unrestricted)) => succeeds and result.reason is :unrestricted
+    (_, none) => succeeds and result.reason is :unknown_device and not allows(result.reason)
+    (_, some(:unrestricted)) =>
+      succeeds and result.reason is :unrestricted and allows(result.reason)
     (_, some(:child(_))) => if succeeds {
       answer_child returned result
     } else {

@@ -13,6 +13,11 @@ fn is_device(name: Str) -> Bool {
 
 pub fn Device.read(name: Str) -> Device? { Device.of(name.lower_ascii()) }
 
+test "a device may be named by its address or its host name" {
+  name = each("3C:22:FB:01:02:03", "3c-22-fb-01-02-03", "192.168.1.9", "fe80::1", "Zoe_tablet")
+  expect Device.read(name) is some(device) and Text(device) == name.lower_ascii()
+}
+
 pub data Child { name: Text, limits: Limits }
 
 pub type Owner = child(Child) | unrestricted

@@ -56,6 +56,13 @@ test "a name that DNS wouldn't carry isn't a site" {
   expect Site.read(name) is none
 }
 
+// A name that was wrongly refused would be blocked, even under an always-open one.
+test "a label may have letters, digits, hyphens and underscores, and nothing else" {
+  byte = each(0..128)
+  allowed = "ABCDEFGHIJKLMNOPQRSTUVWXYZabcdefghijklmnopqrstuvwxyz0123456789-_"
+  expect (Site.read("{Char(u8(byte))}a.org") is not none) == allowed.has(u8(byte))
+}
+
 test "a site may be as long as DNS allows" {
   expect Site.read("a".repeat(63)) is not none
   expect Site.read("a".repeat(64)) is none
