@@ -137,6 +137,9 @@ fn answer_child(home: Zone, child: Child, activity: Activity) -> Verdict {
     }
   }
 
+  // No second change can save something else.
+  claim saved_state.Database.change.calls.size <= 1
+
   // It fails only if a minute had to be saved, and the save failed or had no slot.
   claim if fails {
     decide_if_free returned none

@@ -55,6 +55,7 @@ fn respond(socket: net.Socket, household: Household, key_hash: KeyHash, datagram
   }
 
   claim answering.reply_to returned none or Udp.reply called
+  claim never uses Udp except [Udp.reply]
 
   if answering.reply_to(household, key_hash, datagram.bytes) is some(reply) {
     _ = Udp.reply(socket, datagram.sender, reply)  // If it's lost, the router asks again.
