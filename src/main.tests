@@ -269,14 +269,31 @@ test "a download that begins before bedtime is asked about again at bedtime" {
 test "whatever fails, a minute that was granted stays charged, and only once" {
   with_server(() => {
     set_clock("10:00:00")
-    reply = simulate(() => ask("console", "a.org"))
-    expect not reply.starts_with("NO")
-
-    later = ask_at("11:00:00", "console", "a.org")
-    was_charged = later.starts_with("YES 1 119 59 ")
-    was_dropped = later.starts_with("YES 1 179 59 ")
-    expect was_charged or (was_dropped and not reply.starts_with("YES"))
+    expect_one_minute_after(simulate(() => ask("console", "a.org")))
   })
+}
+
+test "a datagram that the network repeats is charged once" {
+  with_server(() => {
+    set_clock("10:00:00")
+    expect_one_minute_after(
+      simulate(
+        replay: "repeated(datagram, 1), error(Disk.read_at, 1, failed(other))",
+        () => ask("console", "a.org"),
+      )
+    )
+  })
+}
+
+fn expect_one_minute_after(reply: Str) {
+  expect not reply.starts_with("NO")
+
+  // If the question was repeated, a second reply to it may be waiting on the router's socket.
+  set_clock("11:00:00")
+  later = send("ASK 1 sesame console a.org", from: "later")
+  was_charged = later.starts_with("YES 1 119 59 ")
+  was_dropped = later.starts_with("YES 1 179 59 ")
+  expect was_charged or (was_dropped and not reply.starts_with("YES"))
 }
 
 test "whatever fails, devices and siblings that ask at once each keep just their own minute" {
