@@ -71,6 +71,15 @@ test "an always-open site is open to any device, under any spelling" {
   })
 }
 
+test "an always-open site is open even to a device whose name isn't valid" {
+  with_server(() => {
+    for device in ["Maya's-iPad", "fe80::1%eth0", "*", "Zoë", "d".repeat(65)] {
+      expect ask(device, "wikipedia.org") == "YES 1 - 60 always-open This site is always open."
+      expect ask(device, "a.org") == "ERROR 1 bad-device"
+    }
+  })
+}
+
 test "an unknown device is refused other sites" {
   with_server(() => {
     refusal =
