@@ -47,15 +47,18 @@ pub fn reply_to(household: Household, key_hash: KeyHash, datagram: [u8]) -> Text
     result is none and answer never called
   }
 
-  // So nothing between the datagram and the reply can block an always-open site.
+  // If the router names an always-open site, nothing else in its question can block it.
+  spec words = datagram.word_list()
   claim if protocol.id_of(datagram) is not none
-      and protocol.parse(datagram, key_hash) returns question
-      and is_always_open(household, question.site) {
+      and words.size == 5
+      and sha256.sha256(words[2]) == key_hash
+      and words[4].utf8() is some(name)
+      and Site.read(name) is some(site)
+      and is_always_open(household, site) {
     result is some(reply) and reply.starts_with("YES ")
   }
 
   // Whoever lacks the key learns nothing of it, or of the household, but that their guess is wrong.
-  spec words = datagram.word_list()
   claim if protocol.id_of(datagram) is some(id)
       and (words.size != 5 or sha256.sha256(words[2]) != key_hash) {
     answer never called
