@@ -19,7 +19,7 @@
 - A site in no category counts toward the daily total only.
 - A background name doesn't cover a longer name that's in a category. If the same name is in both, it's background.
 - A minute that runs over midnight is charged to the day that it began in.
-- A question with the wrong key, or a name that isn't valid, gets an `ERROR` even if it's about an always-open site.
+- A question with the wrong key, or a site name that isn't valid, gets an `ERROR` even if it's about an always-open site. A device name that isn't valid gets one only for other sites.
 - Background chatter is answered from the minutes on disk, so its times leave out one that's still being saved.
 - Times in a reply are rounded down, so in a permission's last second, or after a very slow save, a yes has 0 seconds of reuse.
 - If a new minute can't be saved, or 256 questions are already waiting for the disk, the reply is `ERROR not-saved`. A save that failed may still have charged its one minute.

@@ -8,7 +8,7 @@ import ./directory { Activity }
 import ./hours { WallClock }
 import ./household { Child, Household }
 import ./policy
-import ./protocol { KeyHash, Question }
+import ./protocol { KeyHash, Problem, Question }
 import ./sites { Site }
 import ./state { State, database }
 import ./verdict { Verdict, allows }
@@ -42,7 +42,7 @@ pub fn reply_to(household: Household, key_hash: KeyHash, datagram: [u8]) -> Text
             and its_hash == key_hash
             and reply == protocol.error_line(id, problem)
         })
-        or (answer failed _ and reply == protocol.error_line(id, :not_saved)))
+        or (any answer() failed problem { reply == protocol.error_line(id, problem) }))
   } else {
     result is none and answer never called
   }
@@ -67,19 +67,14 @@ pub fn reply_to(household: Household, key_hash: KeyHash, datagram: [u8]) -> Text
   }
 
   id = try protocol.id_of(datagram)
-  question = protocol.parse(datagram, key_hash) catch problem {
+  decided = answer(household, protocol.parse(datagram, key_hash)) catch problem {
     return protocol.error_line(id, problem)
-  }
-
-  decided = answer(household, question) catch e {
-    Log.line("couldn't save a minute: {e}")
-    return protocol.error_line(id, :not_saved)
   }
 
   protocol.answer_line(id, decided)
 }
 
-fn answer(household: Household, question: Question) -> Verdict {
+fn answer(household: Household, question: Question) -> Verdict fails Problem {
   // An always-open site gets a yes on any device, at any time, and whatever state the disk is in.
   claim if is_always_open(household, question.site) {
     succeeds and allows(result.reason) and answer_child never called
@@ -87,7 +82,7 @@ fn answer(household: Household, question: Question) -> Verdict {
 
   // Any other site is decided for the device's own child, who is the only one charged.
   spec listing = household.directory.look_up(question.site)
-  spec owner = household.owners.get(question.device)
+  spec owner = if question.device is some(named) { household.owners.get(named) } else { none }
   claim before answer_child(home, child, activity) {
     identical(home, household.home)
       and identical(owner, some(:child(child)))
@@ -96,22 +91,26 @@ fn answer(household: Household, question: Question) -> Verdict {
 
   claim match (listing, owner) {
     (:always_open, _) => succeeds and result.reason is :always_open
+    (_, none) if question.device is none => fails :bad_device
     (_, none) => succeeds and result.reason is :unknown_device and not allows(result.reason)
     (_, some(:unrestricted)) =>
       succeeds and result.reason is :unrestricted and allows(result.reason)
     (_, some(:child(_))) => if succeeds {
       answer_child returned result
     } else {
-      answer_child failed _
+      fails :not_saved and answer_child failed _
     }
   }
 
   :limited(activity) =
     household.directory.look_up(question.site) else return verdict.unlimited(:always_open)
-  match household.owners.get(question.device) {
+  match household.owners.get(question.device else fail :bad_device) {
     none => verdict.refusal(:unknown_device)
     some(:unrestricted) => verdict.unlimited(:unrestricted)
-    some(:child(child)) => answer_child(household.home, child, activity)
+    some(:child(child)) => answer_child(household.home, child, activity) catch e {
+      Log.line("couldn't save a minute: {e}")
+      fail :not_saved
+    }
   }
 }
 

@@ -14,7 +14,8 @@ pub type Id = Text where 1 <= it.size <= max_id_size, it.bytes.all(byte => byte 
 // could spend a sibling's minutes by asking about the sibling's device.
 pub type KeyHash = [u8; 32]
 
-pub data Question { device: Device, site: Site }
+// `device` is none if its name isn't valid, which mustn't keep it from an always-open site.
+pub data Question { device: Device?, site: Site }
 
 // Why a question got neither a yes nor a no.
 pub table Problem | code: Str {
@@ -46,19 +47,19 @@ pub fn parse(datagram: [u8], key_hash: KeyHash) -> Question fails Problem {
     fails :malformed
   } else if sha256.sha256(words[2]) != key_hash {
     fails :wrong_key
-  } else if words[3].utf8() is some(device_name) and words[4].utf8() is some(site_name) {
-    match (Device.read(device_name), Site.read(site_name)) {
-      (none, _) => fails :bad_device
-      (_, none) => fails :bad_site
-      (some(device), some(site)) => succeeds and result.device == device and result.site == site
-    }
+  } else if words[4].utf8() is some(site_name) and Site.read(site_name) is some(site) {
+    succeeds
+      and result.site == site
+      and result.device == if words[3].utf8() is some(name) { Device.read(name) } else { none }
+  } else {
+    fails :bad_site
   }
 
   [_, _, key, device, site] = datagram.words().list()[..] else fail :malformed
   if not sha256.constant_time_eq(sha256.sha256(key), key_hash) { fail :wrong_key }
   Question {
-    device: Device.read(device.utf8_lossy()) else fail :bad_device,
-    site: Site.read(site.utf8_lossy()) else fail :bad_site,
+    device: if device.utf8() is some(name) { Device.read(name) } else { none },
+    site: Site.read(site.utf8() else fail :bad_site) else fail :bad_site,
   }
 }
 

@@ -2,7 +2,7 @@ fn key_hash() -> KeyHash { sha256.sha256("sesame") }
 
 test "any whitespace separates a question's words" {
   question = parse("ASK  7\tsesame Tablet A.org.\r\n", key_hash())
-  expect Text(question.device) == "tablet" and Text(question.site) == "a.org"
+  expect question.device == Device.of("tablet") and Text(question.site) == "a.org"
 }
 
 test "bytes that aren't text are refused" {
