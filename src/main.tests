@@ -369,6 +369,31 @@ test "time spent waiting for the disk comes off the permission" {
   })
 }
 
+test "no yes is sent if bedtime begins while its minute is being saved" {
+  with_server(() => {
+    set_disk_fault(:slow(20s))
+    expect ask_at("20:29:50", "tablet", "a.org") == ""
+    wait(13s)
+    expect send("") == "ERROR 1 not-saved"
+    expect ask("tablet", "a.org").starts_with("NO 1 0 59 bedtime")
+  })
+}
+
+test "no yes is sent if the last minute ends while it's being saved" {
+  with_server(() => {
+    use_up_all_but_a_minute()
+    set_disk_fault(:slow(70s))
+    expect ask_at("10:00:00", "console", "a.org") == ""
+    wait(63s)
+    expect send("") == "ERROR 1 not-saved"
+  })
+}
+
+// Leaves Ida one of her three minutes.
+fn use_up_all_but_a_minute() {
+  for hour in ["08", "09"] { expect is_yes(ask_at("{hour}:00:00", "console", "a.org")) }
+}
+
 test "while a sync hangs, only so many questions wait for it, and always-open sites don't" {
   with_server(() => {
     set_clock("10:00:00")
