@@ -55,9 +55,19 @@ spec fn is_rest_of(sent: Int, span: Int, decided: Moment, now: Moment) -> Bool {
   sent * 1_000_000 <= max(rest_in_micros, 0) < (sent + 1) * 1_000_000
 }
 
+// Whether this is a yes whose time has all passed by `now`.
+pub spec fn Verdict.is_over(self, decided: Moment, now: Moment) -> Bool {
+  allows(@reason)
+    and @time_left is some(left)
+    and now.micros() >= (decided.seconds() + left) * 1_000_000
+}
+
 // Returns the verdict as it should be sent, given when it was decided and the time now. The router
 // counts from when it gets the reply, so the time that has passed is taken off, rounded up.
 pub fn Verdict.as_sent(self, decided: Moment, now: Moment) -> Verdict {
+  // Even with no time to reuse it, a yes lets one request through.
+  proved require not @is_over(decided, now)
+
   claim result.reason == @reason and result.reuse <= @reuse
   claim result.reuse == 0
     or now.micros() + result.reuse * 1_000_000 <= (decided.seconds() + @reuse) * 1_000_000
