@@ -131,26 +131,25 @@ fn answer_child(home: Zone, child: Child, activity: Activity) -> Verdict {
 
   // The answer is a decision that costs nothing, or else one whose cost has been saved.
   claim if succeeds {
-    any as_of_now(decided) returned sent {
+    decide_if_free returned some(result) or any as_of_now(decided) returned sent {
       sent == result
-        and (decide_if_free returned some(decided)
-          or (charge returned decided
-            and saved_state.Database<State>.change<Decided> returned decided))
+        and charge returned decided
+        and saved_state.Database<State>.change<Decided> returned decided
     }
   }
 
   // No second change can save something else.
   claim saved_state.Database.change.calls.size <= 1
 
-  // It fails only if a minute had to be saved, and the save failed or had no slot.
+  // It fails only if a minute had to be saved, and the save failed, had no slot or came too late.
   claim if fails {
     decide_if_free returned none
-      and (slots.try_run<Decided> returned none or saved_state.Database.change failed _)
+      and (slots.try_run<Decided> returned none
+        or saved_state.Database.change failed _
+        or as_of_now failed _)
   }
 
-  if decide_if_free(database.state(), home, child, activity) is some(free) {
-    return as_of_now(free)
-  }
+  if decide_if_free(database.state(), home, child, activity) is some(free) { return free }
 
   charged = slots.try_run(waiting_saves, "", () => {
     database.change(rules.no_caller(), (state, _) => {
@@ -165,19 +164,19 @@ fn answer_child(home: Zone, child: Child, activity: Activity) -> Verdict {
 }
 
 // Returns none if the request would start a minute.
-fn decide_if_free(state: State, home: Zone, child: Child, activity: Activity) -> Decided? {
+fn decide_if_free(state: State, home: Zone, child: Child, activity: Activity) -> Verdict? {
   claim any Clock.now() returned at {
     clock = WallClock.at(home, at)
     usage = state.usage(child.name, clock.date)
     due = policy.decide(child.limits, activity, usage, clock)
-    result == if due.usage == usage { some(Decided { verdict: due.verdict, at }) } else { none }
+    result == if due.usage == usage { some(due.verdict.as_sent(at, at)) } else { none }
   }
 
   at = Clock.now()
   clock = WallClock.at(home, at)
   usage = state.usage(child.name, clock.date)
   decision = policy.decide(child.limits, activity, usage, clock)
-  if decision.usage == usage { Decided { verdict: decision.verdict, at } } else { none }
+  if decision.usage == usage { decision.verdict.as_sent(at, at) } else { none }
 }
 
 // This decides afresh, since another of the child's devices may have started the minute meanwhile.
@@ -199,8 +198,21 @@ fn charge(edit state: State, home: Zone, child: Child, activity: Activity) -> De
   Decided { verdict: decision.verdict, at }
 }
 
+// Returns what's left of a verdict after the wait for the disk.
 fn as_of_now(decided: Decided) -> Verdict {
-  claim any Clock.now() returned now { result == decided.verdict.as_sent(decided.at, now) }
+  claim any Clock.now() returned now {
+    if decided.verdict.is_over(decided.at, now) {
+      fails
+    } else {
+      succeeds and result == decided.verdict.as_sent(decided.at, now)
+    }
+  }
 
-  decided.verdict.as_sent(decided.at, Clock.now())
+  now = Clock.now()
+  waited = now.seconds() - decided.at.seconds()
+  if allows(decided.verdict.reason) and decided.verdict.time_left is some(left) and waited >= left {
+    fail DiskIsBehind {}
+  }
+
+  decided.verdict.as_sent(decided.at, now)
 }
