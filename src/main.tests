@@ -389,6 +389,18 @@ test "no yes is sent if the last minute ends while it's being saved" {
   })
 }
 
+test "chatter's permission ends with a last minute that's still being saved" {
+  with_server(() => {
+    use_up_all_but_a_minute()
+    set_disk_fault(:slow(20s))
+    expect ask_at("10:00:00", "console", "a.org") == ""
+    wait(10s)
+    udp_connect_to("watch", 8090)
+    reply = write_bytes("watch", "ASK 1 sesame watch pool.ntp.org", 30s).bytes().utf8_lossy()
+    expect reply.starts_with("YES 1 39 39 ")
+  })
+}
+
 // Leaves Ida one of her three minutes.
 fn use_up_all_but_a_minute() {
   for hour in ["08", "09"] { expect is_yes(ask_at("{hour}:00:00", "console", "a.org")) }
