@@ -326,9 +326,7 @@ test "whatever fails, devices and siblings that ask at once each keep just their
 }
 
 // Asking about chatter shows the seconds that are left, without using any.
-fn left_at_11(device: Str, chatter: Str) -> Int {
-  ask_at("11:00:00", device, chatter).words().get(2)?.to_int() else panic("no time left")
-}
+fn left_at_11(device: Str, chatter: Str) -> Int { number(ask_at("11:00:00", device, chatter), 2) }
 
 fn is_yes(reply: Str) -> Bool { reply.starts_with("YES") }
 
@@ -395,10 +393,58 @@ test "chatter's permission ends with a last minute that's still being saved" {
     set_disk_fault(:slow(20s))
     expect ask_at("10:00:00", "console", "a.org") == ""
     wait(10s)
-    udp_connect_to("watch", 8090)
-    reply = write_bytes("watch", "ASK 1 sesame watch pool.ntp.org", 30s).bytes().utf8_lossy()
+    (reply, _) = await_reply("other", "watch", "pool.ntp.org")
     expect reply.starts_with("YES 1 39 39 ")
   })
+}
+
+type Delay = Int where 0 <= it <= 90
+
+// Sam begins his last minute of games, or of the day, and then asks more while it's being saved.
+test "however slow the disk, no yes lasts past bedtime or the allowance" (
+  save_takes: Delay,
+  bedtime_in: Delay,
+  is_game: Bool,
+  questions: [(Delay, Bool); 3],
+) {
+  (site, chatter) = if is_game {
+    ("roblox.com", "metrics.roblox.com")
+  } else {
+    ("a.org", "pool.ntp.org")
+  }
+
+  with_server(() => {
+    for hour in 10..(if is_game { 11 } else { 13 }) {
+      expect is_yes(ask_at("{hour}:00:00", "desktop", site))
+    }
+
+    set_clock("20:59:59")
+    move_clock(-1s * bedtime_in)
+    ends = Moment.from_seconds(Clock.now().seconds() + min(60, bedtime_in + 1))
+    set_disk_fault(:slow(1s * save_takes))
+    asked = [(0, false)] + questions[..]
+    _ = tasks.map_index(asked.size, i => {
+      (delay, is_chatter) = asked[i]
+      _ = tasks.sleep(1s * delay + 10ms * i)
+      (reply, at) = await_reply("router-{i}", "handheld", if is_chatter { chatter } else { site })
+      if is_yes(reply) {
+        expect at < ends and at + 1s * number(reply, 3) <= at + 1s * number(reply, 2) <= ends
+      } else {
+        expect at >= ends and reply != ""
+      }
+    })
+  })
+}
+
+// Asks a question, and returns its reply and when that came, however long it takes.
+fn await_reply(from: Str, device: Str, site: Str) -> (Text, Moment) {
+  udp_connect_to(from, 8090)
+  reply = write_bytes(from, "ASK 1 sesame {device} {site}", 10m).bytes().utf8_lossy()
+  (reply, Clock.now() - 100ms)  // write_bytes waits that long for more.
+}
+
+fn number(reply: Str, word: Int) -> Int {
+  reply.words().get(word)?.to_int() else panic("that word isn't a number")
 }
 
 // Leaves Ida one of her three minutes.
