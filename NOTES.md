@@ -20,7 +20,7 @@
 - A background name doesn't cover a longer name that's in a category. If the same name is in both, it's background.
 - A minute that runs over midnight is charged to the day that it began in.
 - A question with the wrong key, or a site name that isn't valid, gets an `ERROR` even if it's about an always-open site. A device name that isn't valid gets one only for other sites.
-- Background chatter is answered from the minutes on disk, so its times leave out one that's still being saved.
+- Outside a paid minute, background chatter waits for any saves that are under way, and may get `ERROR not-saved` as real use would.
 - Times in a reply are rounded down, so in a paid minute's or a permission's last second, or after a very slow save, a yes has 0 seconds of reuse.
 - If a new minute can't be saved, or 256 questions are already waiting for the disk, the reply is `ERROR not-saved`. So it is if bedtime begins, or the allowance ends, during the save. A save that failed or came too late may still have charged its one minute.
 - Lowering an allowance takes effect on the minutes already used today. Usage is kept under the child's and the category's names, so renaming either starts its day afresh.

@@ -163,20 +163,29 @@ fn answer_child(home: Zone, child: Child, activity: Activity) -> Verdict {
   as_of_now(charged)
 }
 
-// Returns none if the request would start a minute.
+// Returns none if the request would start a minute, or is chatter whose real use would. Another
+// request may have started that minute already, and `state` won't show it until it's saved.
 fn decide_if_free(state: State, home: Zone, child: Child, activity: Activity) -> Verdict? {
   claim any Clock.now() returned at {
     clock = WallClock.at(home, at)
     usage = state.usage(child.name, clock.date)
     due = policy.decide(child.limits, activity, usage, clock)
-    result == if due.usage == usage { some(due.verdict.as_sent(at, at)) } else { none }
+    in_earnest = Activity { category: activity.category, is_background: false }
+    is_free = policy.decide(child.limits, in_earnest, usage, clock).usage == usage
+    if is_free {
+      due.usage == usage and result == some(due.verdict.as_sent(at, at))
+    } else {
+      result is none
+    }
   }
 
   at = Clock.now()
   clock = WallClock.at(home, at)
   usage = state.usage(child.name, clock.date)
-  decision = policy.decide(child.limits, activity, usage, clock)
-  if decision.usage == usage { decision.verdict.as_sent(at, at) } else { none }
+  real_use = Activity { ..activity, is_background: false }
+  if policy.decide(child.limits, real_use, usage, clock).usage != usage { return none }
+
+  policy.decide(child.limits, activity, usage, clock).verdict.as_sent(at, at)
 }
 
 // This decides afresh, since another of the child's devices may have started the minute meanwhile.

@@ -398,6 +398,18 @@ test "chatter's permission ends with a last minute that's still being saved" {
   })
 }
 
+test "chatter writes nothing to the disk, and is answered when that's full" {
+  with_server(() => {
+    expect is_yes(ask_at("09:00:00", "phone", "a.org"))
+    expect is_yes(ask_at("10:00:00", "console", "pool.ntp.org"))
+    expect count_writes_containing("Ida") == 0 and count_writes_containing("Leo") > 0
+
+    set_disk_fault(:full)
+    expect ask("console", "a.org") == "ERROR 1 not-saved"
+    expect ask_at("11:00:00", "console", "pool.ntp.org").starts_with("YES 1 179 59 ")
+  })
+}
+
 type Delay = Int where 0 <= it <= 90
 
 // Sam begins his last minute of games, or of the day, and then asks more while it's being saved.
