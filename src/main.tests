@@ -360,6 +360,24 @@ test "a failing disk grants no minutes, and blocks no always-open site" {
   })
 }
 
+test "an always-open site is still answered a minute into a hung sync" {
+  with_server(() => {
+    set_disk_fault(:slow(5m))
+    expect ask_at("10:00:00", "console", "a.org") == ""
+    expect_homework_stays_open(2m)
+  })
+}
+
+// The simulated clock also shows a server that's blocked between two questions.
+fn expect_homework_stays_open(span: Duration) {
+  for _ in 0..span.seconds() / 20 {
+    started = Clock.monotonic()
+    wait(20s)
+    expect is_yes(send("ASK 1 sesame console wikipedia.org", from: "homework"))
+    expect Clock.monotonic() - started < 21s
+  }
+}
+
 test "time spent waiting for the disk comes off the permission" {
   with_server(() => {
     set_disk_fault(:slow(1s))
