@@ -368,6 +368,19 @@ test "an always-open site is still answered a minute into a hung sync" {
   })
 }
 
+// Each hang spans one of the times at which work on a timer is likely to run.
+test "whenever the disk hangs, nothing that the server does holds up an always-open site" {
+  uptime = each(1m, 5m, 10m, 1h, 8h + 1m, 24h + 1m)
+  is_saving = each(false, true)
+  with_server(() => {
+    expect is_yes(ask_at("08:00:00", "console", "a.org"))
+    wait(uptime - 50s, jumps: 10)
+    set_disk_fault(:slow(5m), optional: true)
+    if is_saving { expect ask_at("12:00:00", "console", "a.org") == "" }
+    expect_homework_stays_open(4m)
+  })
+}
+
 // The simulated clock also shows a server that's blocked between two questions.
 fn expect_homework_stays_open(span: Duration) {
   for _ in 0..span.seconds() / 20 {
