@@ -26,5 +26,6 @@
 - Lowering an allowance takes effect on the minutes already used today. Usage is kept under the child's and the category's names, so renaming either starts its day afresh.
 - If the server's clock is set back to before the running minute began, the next request starts another. A minute is a stretch of the clock's time, so if the clock is set back into the latest one, that part of it is free again.
 - Each day keeps its own latest minute, so setting the clock back over midnight can cost one extra minute.
+- The store rewrites its file about once in 30,000 saved minutes. If the disk hangs just then, every answer waits for it.
 - Each day's count of minutes is kept for good. Site names are never saved or logged.
 - Time zone rules are built into the program, so rebuild it if the country changes its clocks.

@@ -92,6 +92,10 @@ fn main() -> u8 {
   key_hash = config.secret_hash("ROUTER_KEY")
   data: Path = options.data?.path() else "data"
   with saved_state.Store = database.open_in(data) {
-    database.upkeep().run(() => serve(options.listen, household, key_hash))
+    // This does without `database.upkeep()`, whose scheduled rewrites hold up every answer for as
+    // long as the disk takes. They only erase removed rows, and none is ever removed here.
+    exit_code = serve(options.listen, household, key_hash)
+    database.close()
+    exit_code
   }
 }

@@ -413,7 +413,9 @@ test "no yes is sent if the last minute ends while it's being saved" {
     use_up_all_but_a_minute()
     set_disk_fault(:slow(70s))
     expect ask_at("10:00:00", "console", "a.org") == ""
-    wait(63s)
+    wait(60s)
+    set_disk_fault(:ok)
+    wait(30s)
     expect send("") == "ERROR 1 not-saved"
   })
 }
@@ -466,17 +468,27 @@ test "however slow the disk, no yes lasts past bedtime or the allowance" (
     ends = Moment.from_seconds(Clock.now().seconds() + min(60, bedtime_in + 1))
     set_disk_fault(:slow(1s * save_takes))
     asked = [(0, false)] + questions[..]
-    _ = tasks.map_index(asked.size, i => {
-      (delay, is_chatter) = asked[i]
-      _ = tasks.sleep(1s * delay + 10ms * i)
-      (reply, at) = await_reply("router-{i}", "handheld", if is_chatter { chatter } else { site })
-      if is_yes(reply) {
-        expect at < ends and at + 1s * number(reply, 3) <= at + 1s * number(reply, 2) <= ends
-      } else {
-        expect at >= ends and reply != ""
-      }
-    })
+    _ = tasks.all(
+      () => mend_disk_after(1s * save_takes),
+      () => tasks.map_index(asked.size, i => {
+        (delay, is_chatter) = asked[i]
+        _ = tasks.sleep(1s * delay + 10ms * i)
+        (reply, at) = await_reply("router-{i}", "handheld", if is_chatter { chatter } else { site })
+        if is_yes(reply) {
+          expect at < ends and at + 1s * number(reply, 3) <= at + 1s * number(reply, 2) <= ends
+        } else {
+          expect at >= ends and reply != ""
+        }
+      }),
+    )
   })
+}
+
+// The store tries a simulated sync again after 30 seconds, so a slower one ends only with its
+// fault.
+fn mend_disk_after(span: Duration) {
+  _ = tasks.sleep(span + 1s)
+  set_disk_fault(:ok)
 }
 
 // Asks a question, and returns its reply and when that came, however long it takes.
