@@ -507,6 +507,21 @@ fn use_up_all_but_a_minute() {
   for hour in ["08", "09"] { expect is_yes(ask_at("{hour}:00:00", "console", "a.org")) }
 }
 
+test "a router that keeps asking while the disk hangs doesn't use up the allowance" {
+  with_server(() => {
+    set_clock("10:00:00")
+    set_disk_fault(:slow(200s))
+    for _ in 0..38 {
+      expect not is_yes(send("ASK 1 sesame console a.org", from: "retries"))
+    }
+
+    // One minute's save hung, and another begins when the waiting questions get their yes.
+    set_disk_fault(:ok)
+    wait(1m)
+    expect left_at_11("console", "pool.ntp.org") == 59
+  })
+}
+
 test "while a sync hangs, only so many questions wait for it, and always-open sites don't" {
   with_server(() => {
     set_clock("10:00:00")
