@@ -522,6 +522,38 @@ test "a router that keeps asking while the disk hangs doesn't use up the allowan
   })
 }
 
+table Asking | device: Str | site: Str {
+  game       | "desktop"   | "roblox.com"
+  video      | "handheld"  | "youtube.com"
+  other      | "handheld"  | "a.org"
+  chatter    | "desktop"   | "pool.ntp.org"
+}
+
+test "whatever is asked while the disk is down, at most one minute is charged without a yes" (
+  questions: [(Delay, Asking); 8],
+) {
+  fault: scenarios.DiskFault = each(:slow(10m), :full, :error)
+  with_server(() => {
+    set_clock("10:00:00")
+    set_disk_fault(fault, optional: true)
+    for (delay, asking) in questions {
+      wait(1s * delay)
+      _ = send("ASK 1 sesame {asking.device} {asking.site}", from: "retries")
+    }
+
+    set_disk_fault(:ok)
+    wait(1m)
+    var granted = 0
+    for _ in questions {
+      reply = send("", from: "retries")
+      if is_yes(reply) and number(reply, 3) > 0 { granted = 1 }
+    }
+
+    charged = (239 - left_at_11("desktop", "pool.ntp.org")).ceil_div(60)
+    expect charged <= granted + 1
+  })
+}
+
 test "while a sync hangs, only so many questions wait for it, and always-open sites don't" {
   with_server(() => {
     set_clock("10:00:00")
