@@ -138,8 +138,9 @@ fn answer_child(home: Zone, child: Child, activity: Activity) -> Verdict {
     }
   }
 
-  // No second change can save something else.
-  claim saved_state.Database.change.calls.size <= 1
+  // No minute is charged behind a save that hasn't finished, and no third change can save one.
+  claim before charge(_, _, _, _) { wait_for_earlier_saves returned _ }
+  claim saved_state.Database.change.calls.size <= 2
 
   // It fails only if a minute had to be saved, and the save failed, had no slot or came too late.
   claim if fails {
@@ -152,6 +153,7 @@ fn answer_child(home: Zone, child: Child, activity: Activity) -> Verdict {
   if decide_if_free(database.state(), home, child, activity) is some(free) { return free }
 
   charged = slots.try_run(waiting_saves, "", () => {
+    wait_for_earlier_saves()
     database.change(rules.no_caller(), (state, _) => {
       // What the store saves is what `charge` left.
       claim any charge(left) returned given { given == result and identical(left, state) }
@@ -161,6 +163,15 @@ fn answer_child(home: Zone, child: Child, activity: Activity) -> Verdict {
   }) else fail DiskIsBehind {}
 
   as_of_now(charged)
+}
+
+// Without this, a router's retries would run up a minute every minute for as long as the disk hung.
+fn wait_for_earlier_saves() {
+  claim if succeeds { saved_state.Database.change returned _ }
+
+  database.change(rules.no_caller(), (state, _) => {
+    claim identical(state, old state)
+  })
 }
 
 // Returns none if the request would start a minute, or is chatter whose real use would. Another

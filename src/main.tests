@@ -42,6 +42,14 @@ fn with_server(scenario: fn()) {
   )
 }
 
+// A new store syncs once more in its first change, so tests that time a save begin after one.
+fn with_used_store(scenario: fn()) {
+  with_server(() => {
+    expect is_yes(ask_at("09:00:00", "phone", "a.org"))
+    scenario()
+  })
+}
+
 // Sends a datagram from the named socket, and returns the reply, which is empty if none came.
 fn send(datagram: [u8], from: Str = "router") -> Text {
   udp_connect_to(from, 8090)
@@ -331,7 +339,7 @@ fn left_at_11(device: Str, chatter: Str) -> Int { number(ask_at("11:00:00", devi
 fn is_yes(reply: Str) -> Bool { reply.starts_with("YES") }
 
 test "a second device gets no yes from a minute that isn't on disk yet" {
-  with_server(() => {
+  with_used_store(() => {
     set_clock("10:00:00")
     set_disk_fault(:slow(20s))
     for device in ["console", "watch"] {
@@ -392,14 +400,14 @@ fn expect_homework_stays_open(span: Duration) {
 }
 
 test "time spent waiting for the disk comes off the permission" {
-  with_server(() => {
+  with_used_store(() => {
     set_disk_fault(:slow(1s))
     expect ask_at("20:29:50", "tablet", "a.org").starts_with("YES 1 8 8 ")
   })
 }
 
 test "no yes is sent if bedtime begins while its minute is being saved" {
-  with_server(() => {
+  with_used_store(() => {
     set_disk_fault(:slow(20s))
     expect ask_at("20:29:50", "tablet", "a.org") == ""
     wait(13s)
@@ -508,7 +516,7 @@ fn use_up_all_but_a_minute() {
 }
 
 test "a router that keeps asking while the disk hangs doesn't use up the allowance" {
-  with_server(() => {
+  with_used_store(() => {
     set_clock("10:00:00")
     set_disk_fault(:slow(200s))
     for _ in 0..38 {
@@ -533,7 +541,7 @@ test "whatever is asked while the disk is down, at most one minute is charged wi
   questions: [(Delay, Asking); 8],
 ) {
   fault: scenarios.DiskFault = each(:slow(10m), :full, :error)
-  with_server(() => {
+  with_used_store(() => {
     set_clock("10:00:00")
     set_disk_fault(fault, optional: true)
     for (delay, asking) in questions {
@@ -555,7 +563,7 @@ test "whatever is asked while the disk is down, at most one minute is charged wi
 }
 
 test "while a sync hangs, only so many questions wait for it, and always-open sites don't" {
-  with_server(() => {
+  with_used_store(() => {
     set_clock("10:00:00")
     set_disk_fault(:slow(20s))
     udp_connect_to("router", 8090)
