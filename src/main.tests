@@ -562,6 +562,25 @@ test "whatever is asked while the disk is down, at most one minute is charged wi
   })
 }
 
+// Sends this many questions from the router's socket, and expects no reply yet. The simulated
+// network takes about 23 seconds for a thousand.
+fn send_burst(device: Str, count: Int) {
+  udp_connect_to("router", 8090)
+  for i in 0..count {
+    expect write_bytes("router", "ASK 1 sesame {device} site-{i}.org", 1ms).bytes() == []
+  }
+}
+
+test "a thousand questions during one save all get a yes, and so does a sibling" {
+  with_used_store(() => {
+    set_clock("10:00:00")
+    set_disk_fault(:slow(28s))
+    send_burst("console", 1000)
+    expect is_yes(await_reply("sibling", "phone", "a.org").0)
+    for _ in 0..1000 { expect is_yes(send("")) }
+  })
+}
+
 test "while a sync hangs, only so many questions wait for it, and always-open sites don't" {
   with_used_store(() => {
     set_clock("10:00:00")
