@@ -581,6 +581,26 @@ test "a thousand questions during one save all get a yes, and so does a sibling"
   })
 }
 
+test "however much the other children ask, a child gets their yes and homework stays open" {
+  devices = ["tablet", "phone", "console", "desktop"]
+  quiet = each(0..devices.size)
+  with_used_store(() => {
+    set_clock("10:00:00")
+    set_disk_fault(:slow(10m))
+    for i, device in devices {
+      if i == quiet { continue }
+      udp_connect_to(device, 8090)
+      for _ in 0..1200 { _ = write_bytes(device, "ASK 1 sesame {device} a.org", 1ms) }
+    }
+
+    expect is_yes(ask("stranger", "wikipedia.org"))
+    expect ask(devices[quiet], "a.org") == ""
+    set_disk_fault(:ok)
+    wait(30s)
+    expect is_yes(send(""))
+  })
+}
+
 test "while a sync hangs, only so many questions wait for it, and always-open sites don't" {
   with_used_store(() => {
     set_clock("10:00:00")
