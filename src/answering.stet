@@ -14,8 +14,14 @@ import ./state { State, database }
 import ./verdict { Verdict, allows }
 
 // A save can't be abandoned, so if the disk hangs, questions would pile up until there was no task
-// left for an always-open site. This is well under the number of tasks that the server allows.
-const waiting_saves = slots.Limit { name: "saves", max_per_key: 256 }
+// left for an always-open site. This limit is for each child. It's generous because all of a
+// child's answers expire when their minute does, and the router then asks about them all at once.
+const waiting_saves = slots.Limit { name: "saves", max_per_key: 1024 }
+
+// Returns how many questions can be waiting for the disk at once.
+pub fn max_waiting(household: Household) -> Int {
+  household.child_count() * waiting_saves.max_per_key
+}
 
 data DiskIsBehind {}
 
@@ -152,7 +158,7 @@ fn answer_child(home: Zone, child: Child, activity: Activity) -> Verdict {
 
   if decide_if_free(database.state(), home, child, activity) is some(free) { return free }
 
-  charged = slots.try_run(waiting_saves, "", () => {
+  charged = slots.try_run(waiting_saves, child.name, () => {
     wait_for_earlier_saves()
     database.change(rules.no_caller(), (state, _) => {
       // What the store saves is what `charge` left.

@@ -25,6 +25,9 @@ claim never uses Udp except [net.listen_udp, Udp.receive, respond]
 // A longer datagram is dropped. This fits the longest question, with a key of over 600 bytes.
 const max_datagram_size = 1024
 
+// These answer the questions that don't wait for the disk, however many others do.
+const spare_tasks = 256
+
 data Options is cli.Cli {
   listen: net.Address,  // where the router sends its questions
   rules: cli.File,      // the household's rules, in JSON
@@ -65,6 +68,7 @@ fn respond(socket: net.Socket, household: Household, key_hash: KeyHash, datagram
 // Each question has a task of its own. Returns false if the socket failed.
 fn answer_until_canceled(socket: net.Socket, household: Household, key_hash: KeyHash) -> Bool {
   tasks.workers<Datagram>(
+    max_tasks: answering.max_waiting(household) + spare_tasks,
     limits: tasks.request_limits,
     () => receive(socket),
     datagram => respond(socket, household, key_hash, datagram),

@@ -562,12 +562,12 @@ test "whatever is asked while the disk is down, at most one minute is charged wi
   })
 }
 
-// Sends this many questions from the router's socket, and expects no reply yet. The simulated
-// network takes about 23 seconds for a thousand.
+// Sends this many questions, and expects no reply yet. The simulated network takes about 23 seconds
+// for a thousand, and a socket there holds only 256 replies, so they're spread over five.
 fn send_burst(device: Str, count: Int) {
-  udp_connect_to("router", 8090)
   for i in 0..count {
-    expect write_bytes("router", "ASK 1 sesame {device} site-{i}.org", 1ms).bytes() == []
+    udp_connect_to("burst-{i % 5}", 8090)
+    expect write_bytes("burst-{i % 5}", "ASK 1 sesame {device} site-{i}.org", 1ms).bytes() == []
   }
 }
 
@@ -577,7 +577,7 @@ test "a thousand questions during one save all get a yes, and so does a sibling"
     set_disk_fault(:slow(28s))
     send_burst("console", 1000)
     expect is_yes(await_reply("sibling", "phone", "a.org").0)
-    for _ in 0..1000 { expect is_yes(send("")) }
+    for i in 0..1000 { expect is_yes(send("", from: "burst-{i % 5}")) }
   })
 }
 
@@ -604,17 +604,13 @@ test "however much the other children ask, a child gets their yes and homework s
 test "while a sync hangs, only so many questions wait for it, and always-open sites don't" {
   with_used_store(() => {
     set_clock("10:00:00")
-    set_disk_fault(:slow(20s))
-    udp_connect_to("router", 8090)
-    for _ in 0..256 {
-      expect write_bytes("router", "ASK 1 sesame console a.org", 1ms).bytes() == []
-    }
-
+    set_disk_fault(:slow(28s))
+    send_burst("console", 1024)
     expect ask("console", "a.org") == "ERROR 1 not-saved"
     expect ask("console", "wikipedia.org").starts_with("YES")
 
     wait(20s)
-    expect send("").starts_with("YES 1 159 39 ")
+    expect send("", from: "burst-0").starts_with("YES 1 151 31 ")
   })
 }
 
