@@ -669,6 +669,17 @@ test "the server doesn't start without a key" {
   })
 }
 
+test "the server doesn't start with a key that the router couldn't send" {
+  key = each("open sesame", "k".repeat(1100))
+  with_server(() => {
+    send_sigterm()
+    since = checkpoint()
+    start(["ROUTER_KEY={key}"])
+    expect since.exit_codes() == [2]
+    expect since.was_logged("ROUTER_KEY") and not since.was_logged(key)
+  })
+}
+
 test "a datagram that isn't a question gets no reply" {
   with_server(() => {
     expect send("ERROR 1 malformed") == ""
