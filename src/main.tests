@@ -680,6 +680,27 @@ test "the server doesn't start with a key that the router couldn't send" {
   })
 }
 
+test "with any key that the server accepts, the longest question is answered" {
+  key = if each(true, false) {
+    "a{Char(u8(each(1..=255)))}z"
+  } else {
+    "k".repeat(each(1, 600, 664, 665, 666, 667, 1024))
+  }
+
+  id = "9".repeat(32)
+  site = "{"a.".repeat(120)}wikipedia.org."
+  with_server(() => {
+    send_sigterm()
+    since = checkpoint()
+    start(["ROUTER_KEY={key}"])
+    if since.exit_codes() == [2] {
+      expect key.size > 665 or key.bytes.any(byte => byte is not '!'..='~')
+    } else {
+      expect is_yes(send("ASK {id} {key} {"d".repeat(64)} {site}\r\n"))
+    }
+  })
+}
+
 test "a datagram that isn't a question gets no reply" {
   with_server(() => {
     expect send("ERROR 1 malformed") == ""
