@@ -5,6 +5,7 @@ import cli
 import io
 import net
 import serving
+import settings
 import system
 import tasks
 import server/config
@@ -22,8 +23,9 @@ claim never uses State.record except [answering.charge]
 // Nothing is sent but the replies.
 claim never uses Udp except [net.listen_udp, Udp.receive, respond]
 
-// A longer datagram is dropped. This fits the longest question, with a key of over 600 bytes.
+// A longer datagram is dropped. This just fits the longest question with the longest key.
 const max_datagram_size = 1024
+const max_key_size = 665
 
 // These answer the questions that don't wait for the disk, however many others do.
 const spare_tasks = 256
@@ -87,6 +89,9 @@ fn serve(address: net.Address, household: Household, key_hash: KeyHash) -> u8 {
   if was_told_to_stop { 0 } else { io.report(1, "timeleft: the socket failed") }
 }
 
+// With a key that didn't fit in a question as one word, every site would be blocked.
+fn is_sendable(key: Str) -> Bool { key.size <= max_key_size and key.words().count() == 1 }
+
 // The exit code is 2 for a bad option, key or rules file, 3 if the data is in use, 4 if it's
 // damaged, and 1 for any other failure.
 fn main() -> u8 {
@@ -94,6 +99,10 @@ fn main() -> u8 {
   options = cli.read<Options>("timeleft")
   household = rules_file.load(options.rules.path()) catch e { return io.report(2, "timeleft: {e}") }
   key_hash = config.secret_hash("ROUTER_KEY")
+  if settings.secret("ROUTER_KEY") is some(key) and not is_sendable(key.expose()) {
+    return io.report(2, "timeleft: ROUTER_KEY must be one word of at most {max_key_size} bytes")
+  }
+
   data: Path = options.data?.path() else "data"
   with saved_state.Store = database.open_in(data) {
     // This does without `database.upkeep()`, whose scheduled rewrites hold up every answer for as
