@@ -737,6 +737,16 @@ test "a misspelled limit stops the server from starting, and doesn't just go une
   })
 }
 
+test "no setting lets a misspelled limit through" {
+  with_server(() => {
+    send_sigterm()
+    scenarios.write_file("rules.json", rules.replace("daily_minutes", "daily_minute"))
+    since = checkpoint()
+    start(["STET_UNKNOWN_KEYS=warn"])
+    expect since.exit_codes() == [2]
+  })
+}
+
 test "SIGTERM stops the server cleanly" {
   with_server(() => {
     since = checkpoint()
