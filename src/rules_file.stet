@@ -1,7 +1,7 @@
 // Reads the parent's JSON file. A mistake in it stops the server from starting, since a rule that
 // silently did nothing would go unnoticed.
+import io
 import json { Json }
-import settings
 import tzdata
 import ./directory { Category, Directory }
 import ./hours { Hours }
@@ -59,7 +59,8 @@ pub Mistake is Shown {
   }
 }
 
-pub fn load(file: Path) -> Household { settings.json_file<RulesFile>(file).to_household() }
+// `settings.json_file` won't do, since a setting can make it skip a misspelled field.
+pub fn load(file: Path) -> Household { json.decode_strict<RulesFile>(io.read(file)).to_household() }
 
 fn RulesFile.to_household(self) -> Household {
   Household {
