@@ -225,8 +225,33 @@ pub fn a_minute_is_charged_once(
   Int(after_second.total.minutes) <= Int(usage.total.minutes) + 1
 }
 
+// Whether each allowance that had run out by `now` has had nothing added to it in `later`.
+spec fn keeps_spent(limits: Limits, usage: Usage, later: Usage, now: UnixSeconds) -> Bool {
+  (has_time(usage.total, limits.daily, now) or later.total == usage.total) and every name: Text {
+    has_time(usage.meter_for(name), limits.categories.get(name), now)
+      or later.meter_for(name) == usage.meter_for(name)
+  }
+}
+
+// Whatever else the child asks afterward, on any device, an allowance that has run out stays so.
+pub proof fn no_request_revives_an_allowance(
+  limits: Limits,
+  usage: Usage,
+  now: UnixSeconds,
+  later_usage: Usage,
+  activity: Activity,
+  later_clock: WallClock,
+) {
+  require now <= later_clock.unix_time and usage.has_no_minute_after(now)
+  require keeps_spent(limits, usage, later_usage, now)
+
+  claim if decide(limits, activity, later_usage, later_clock) returns later {
+    keeps_spent(limits, usage, later.usage, now)
+  }
+}
+
 // A router that reuses a refusal never blocks a child who would by then get a yes. Their usage
-// can be anything once the day has changed.
+// can be whatever other requests have made it, or anything at all once the day has changed.
 pub proof fn a_reused_refusal_is_still_right(
   limits: Limits,
   activity: Activity,
@@ -238,7 +263,7 @@ pub proof fn a_reused_refusal_is_still_right(
   spec wait = Int(later_clock.unix_time) - Int(clock.unix_time)
 
   require wait >= 0 and later_clock.second == clock.second_after(wait)
-  require if clock.is_today_after(wait) { identical(later_usage, usage) }
+  require if clock.is_today_after(wait) { keeps_spent(limits, usage, later_usage, clock.unix_time) }
 
   // If the clock was set back, it may come round to a minute that's already paid for.
   require usage.has_no_minute_after(clock.unix_time)
