@@ -144,11 +144,11 @@ fn answer_child(home: Zone, child: Child, activity: Activity) -> Verdict {
     }
   }
 
-  // No minute is charged behind a save that hasn't finished, and no third change can save one.
+  // A charge first waits for the saves before it, and no other change can save something else.
   claim before charge(_, _, _, _) { wait_for_earlier_saves returned _ }
   claim saved_state.Database.change.calls.size <= 2
 
-  // It fails only if a minute had to be saved, and the save failed, had no slot or came too late.
+  // It fails only if it needed the store, and a change failed, had no slot or came too late.
   claim if fails {
     decide_if_free returned none
       and (slots.try_run<Decided> returned none
@@ -187,8 +187,8 @@ fn decide_if_free(state: State, home: Zone, child: Child, activity: Activity) ->
     clock = WallClock.at(home, at)
     usage = state.usage(child.name, clock.date)
     due = policy.decide(child.limits, activity, usage, clock)
-    in_earnest = Activity { category: activity.category, is_background: false }
-    is_free = policy.decide(child.limits, in_earnest, usage, clock).usage == usage
+    as_real_use = Activity { category: activity.category, is_background: false }
+    is_free = policy.decide(child.limits, as_real_use, usage, clock).usage == usage
     if is_free {
       due.usage == usage and result == some(due.verdict.as_sent(at, at))
     } else {
