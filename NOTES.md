@@ -1,26 +1,25 @@
 # Notes
 
 ## Open questions
-- **May big downloads run during bedtime?** SPEC.md keeps them for the night, and also says that no permission outlasts bedtime. Night and bedtime overlap, so a category that the parent marks `night_only` is open in its own hours even at bedtime, and costs no minutes. An answer given before bedtime still can't be reused into it.
-- **What if a category names a site under an always-open one?** "Most specific" would limit it, and "never blocked" would not. The server refuses to start with such a file, and names both sites, so that the parent chooses.
-- **Is background chatter always let through?** It's taken to be free, and no more: it gets the yes or no that its category would get. Chatter that has to work at bedtime belongs on the always-open list.
-- **What about a device that the parent hasn't listed?** It gets only the always-open sites, since a child can change a device's address. Adults' devices go in `unrestricted_devices`.
-- **Can the server's clock be trusted?** It's taken to be. A machine that starts with the wrong date, as one with no clock battery does, gives a fresh allowance and the wrong bedtime until it's corrected. A clock that's set back can also charge a minute twice, or make part of one free (see below). The server could refuse children while the date is before the latest saved day, but one jump forward would then lock them out.
-- **Should the server start if it can't open its data?** It exits if the data is damaged or its syncs fail, so even always-open sites get no reply. It could instead run with only those open, but the fault might then go unnoticed.
-- **Is a name that isn't valid, such as `*.wikipedia.org`, always open?** It gets `ERROR bad-site`, on an adult's device too. Matching just its ending could open a name that the router reads as another site.
-- **Should wrong keys be slowed down?** They aren't, and a device that can reach the port can try over 200,000 a second, so the key has to be long and random. A limit would have to spare the router, whose address can be forged.
-- **Should `seconds-left` count tomorrow's allowance?** It doesn't, so it's too low for a child who's up past midnight. Nobody is refused early because of it.
-- **Does bedtime hold when the clocks go back past its start?** It follows the clock, so one that begins at 01:30 in London lifts for half an hour on that night. It could instead hold until morning.
-- **May a site be both background and in a category?** It's then background, so it's never charged and the category's minutes don't run down. The server could refuse to start instead.
+The owner has settled the first eleven, which are now the last section. These came with the parent's messages.
+
+- **Is an empty `PARENT_KEY` unset?** It's taken to be a key that isn't one word, so the server refuses to start. Otherwise a slip in a script would lock the parent out unnoticed.
+- **Does a gift raise a limit that's added later that day?** It doesn't. It raises the limits that the child has when it's given, and stays on top of those if their minutes change.
+- **Does a repeat get `OK` if the rules have changed, so that it would now be `unknown-category` or `no-limit`?** It does, since an error would say that nothing was given. If the child is gone, it gets `unknown-child`.
+- **What if a pause is saved while a question's new minute is being saved?** A yes would break rule 10, and a no would break rule 3, so that question gets `ERROR not-saved` and its minute stays charged. The router asks again, and gets `paused`.
+- **Does a gifted minute that's running at midnight lapse?** No reply from before midnight reaches past it. But that minute has been charged, so as with any other, a question after midnight gets the rest of it.
 
 ## Rules that must always hold
 1. A site on the always-open list is never blocked.
 2. A minute is charged to a child only once, however many devices and requests it had.
 3. A refused request costs nothing, and neither does background chatter.
 4. No permission outlasts bedtime. Only always-open sites and night-only downloads work then.
-5. No permission outlasts the remaining allowance, and a restart gives no time back.
-6. A child who has time left, outside bedtime, isn't refused a site that the time is for.
+5. No permission outlasts the remaining allowance, and a restart gives no time back. A gift is part of the allowance until midnight.
+6. A child who has time left, outside bedtime and any pause, isn't refused a site that the time is for.
 7. A site counts toward the most specific category that covers it.
+8. Only the parent's key can give time, pause, resume or show a child's day.
+9. A gift counts once, for that child and that day, however often it's repeated within ten minutes.
+10. From a pause's `OK` until it ends, that child gets no yes and no charge, while always-open sites stay open.
 
 ## Other rules that a user would notice
 - A site in no category counts toward the daily total only.
@@ -31,9 +30,27 @@
 - Times in a reply are rounded down, so in a paid minute's or a permission's last second, or after a very slow save, a yes has 0 seconds of reuse.
 - If a new minute can't be saved, or 1,024 of that child's questions are already waiting for the disk (which takes about 20 MB), the reply is `ERROR not-saved`. The same goes if bedtime begins, or the allowance ends, during the save. A save that failed or came too late may still have charged its one minute.
 - While the disk hangs, questions wait uncharged, and are decided when it's back. So however long it hangs, a child loses at most the one minute that was being saved, and may then start another.
-- Lowering an allowance takes effect on the minutes already used today. Usage is kept under the child's and the category's names, so renaming either starts its day afresh.
+- Lowering an allowance takes effect on the minutes already used today. Usage and gifts are kept under the child's and the category's names, so renaming either starts its day afresh. Renaming a child also ends their pause.
 - If the server's clock is set back to before the running minute began, the next request starts another. A minute is a stretch of the clock's time, so if the clock is set back into the latest one, that part of it is free again.
 - Each day keeps its own latest minute, so setting the clock back over midnight can cost one extra minute.
 - The store rewrites its file about once in 30,000 saved minutes. If the disk hangs just then, every answer waits for it.
-- Each day's count of minutes is kept for good. Site names are never saved or logged.
+- Each day's count of minutes, used and given, is kept for good. Site names and keys are never saved or logged.
 - Time zone rules are built into the program, so rebuild it if the country changes its clocks.
+- A parent's minutes are written in digits alone. Spacing doesn't matter to a repeat, but `015` and `15` are different words.
+- A repeat's ten minutes count from when the change was made, before its wait for the disk. A copy that arrives during that wait is a repeat however long the wait is, and so is one that arrives after the clock was set back to before the change.
+- `STATUS`, a repeat of a message that's already saved, and every error but `not-saved` are answered from what's saved, without waiting for the disk. Up to 1,024 other messages from parents can wait for it, and the next gets `ERROR not-saved`.
+- The 1,024 bytes of an `OK` include its newline.
+- A pause ends at a moment on the server's clock, so setting that clock back lengthens it.
+
+## Settled by the owner
+- Big downloads may run during bedtime. A `night_only` category is open in its own hours, and costs no minutes. An answer given before bedtime still can't be reused into it.
+- If a category names a site under an always-open one, the server refuses to start, and names both sites.
+- Background chatter is free, and no more: it gets the yes or no that its category would get. Chatter that has to work at bedtime belongs on the always-open list.
+- A device that isn't listed gets only the always-open sites. Adults' devices go in `unrestricted_devices`.
+- The server's clock is trusted. A machine that starts with the wrong date gives a fresh allowance and the wrong bedtime until it's corrected. A clock that's set back can charge a minute twice, or make part of one free.
+- The server exits if its data is damaged or its syncs fail as it starts, so even always-open sites then get no reply.
+- A name that isn't valid, such as `*.wikipedia.org`, gets `ERROR bad-site`, on an adult's device too.
+- Wrong keys aren't slowed down. A device that can reach the port can try over 200,000 a second, so a key has to be long and random.
+- `seconds-left` doesn't count tomorrow's allowance.
+- Bedtime follows the clock when the clocks go back, so one that begins at 01:30 in London lifts for half an hour on that night.
+- A site that's both background and in a category is background, so it's never charged.
