@@ -20,7 +20,7 @@ const waiting_saves = slots.Limit { name: "saves", max_per_key: 1024 }
 
 // Returns how many questions can be waiting for the disk at once.
 pub fn max_waiting(household: Household) -> Int {
-  household.child_count() * waiting_saves.max_per_key
+  household.children.size * waiting_saves.max_per_key
 }
 
 data DiskIsBehind {}

@@ -22,13 +22,10 @@ pub data Child { name: Text, limits: Limits }
 
 pub type Owner = child(Child) | unrestricted
 
-pub data Household { home: zone.Zone, directory: Directory, owners: Map<Device, Owner> }
-
-pub fn Household.child_count(self) -> Size {
-  var names = Set<Text>()
-  for _, owner in @owners {
-    if owner is :child(child) { names.add(child.name) }
-  }
-
-  names.size
+pub data Household {
+  home: zone.Zone,
+  directory: Directory,
+  owners: Map<Device, Owner>,
+  children: List<Child>,
+  timed_categories: List<Text>,  // those that aren't night-only, in the rules' order
 }

@@ -1,4 +1,4 @@
-// ROUTER_KEY=KEY timeleft --listen HOST:PORT --rules FILE [--data FOLDER]
+// ROUTER_KEY=KEY [PARENT_KEY=KEY] timeleft --listen HOST:PORT --rules FILE [--data FOLDER]
 //
 // A UDP server that tells a home router whether a child's device may reach a site.
 import cli
@@ -6,13 +6,15 @@ import io
 import net
 import serving
 import settings
+import sha256
 import system
 import tasks
 import server/config
 import server/saved_state
 import ./answering
 import ./household { Household }
-import ./protocol { KeyHash }
+import ./parenting
+import ./protocol { KeyHash, max_datagram_size }
 import ./rules_file
 import ./state { State, database }
 
@@ -23,9 +25,9 @@ claim never uses State.record except [answering.charge]
 // Nothing is sent but the replies.
 claim never uses Udp except [net.listen_udp, Udp.receive, respond]
 
-// A longer datagram is dropped. This just fits the longest question with the longest key.
-const max_datagram_size = 1024
+// With the longest router's key, the longest question just fits in a datagram.
 const max_key_size = 665
+const max_parent_key_size = 256
 
 // These answer the questions that don't wait for the disk, however many others do.
 const spare_tasks = 256
@@ -36,8 +38,11 @@ data Options is cli.Cli {
   data: cli.File?,      // the folder that keeps the minutes used (data by default)
 }
 
+data KeyHashes { router: KeyHash, parent: KeyHash? }
+
 data Datagram { sender: net.Peer, bytes: List<u8> }
 
+// A datagram that's too long is dropped.
 fn receive(socket: net.Socket) -> tasks.Next<Datagram> {
   var bytes = List<u8>()
   match Udp.receive(socket, edit bytes, max_datagram_size) {
@@ -47,43 +52,50 @@ fn receive(socket: net.Socket) -> tasks.Next<Datagram> {
   }
 }
 
-fn respond(socket: net.Socket, household: Household, key_hash: KeyHash, datagram: Datagram) {
+fn respond(socket: net.Socket, household: Household, keys: KeyHashes, datagram: Datagram) {
+  // Each kind of datagram is checked against its own key.
+  claim before answering.reply_to(its_household, its_hash, question) {
+    identical(its_household, household) and its_hash == keys.router and question == datagram.bytes
+  }
+
+  claim before parenting.reply_to(its_household, its_hash, message) {
+    identical(its_household, household) and its_hash == keys.parent and message == datagram.bytes
+  }
+
   // What's sent is this datagram's reply, to its sender, and no reply is held back.
   claim before Udp.reply(_, to, bytes) {
     identical(to, datagram.sender)
-      and any answering.reply_to(its_household, its_hash, question) returned some(reply) {
-        identical(its_household, household)
-          and its_hash == key_hash
-          and question == datagram.bytes
-          and bytes == reply.bytes
-      }
+      and ((any answering.reply_to() returned some(reply) { bytes == reply.bytes })
+        or (any parenting.reply_to() returned some(reply) { bytes == reply.bytes }))
   }
 
-  claim answering.reply_to returned none or Udp.reply called
+  claim (answering.reply_to returned none and parenting.reply_to returned none) or Udp.reply called
   claim never uses Udp except [Udp.reply]
 
-  if answering.reply_to(household, key_hash, datagram.bytes) is some(reply) {
-    _ = Udp.reply(socket, datagram.sender, reply)  // If it's lost, the router asks again.
+  reply = answering.reply_to(household, keys.router, datagram.bytes)
+    else parenting.reply_to(household, keys.parent, datagram.bytes)
+  if reply is some(line) {
+    _ = Udp.reply(socket, datagram.sender, line)  // If it's lost, the sender tries again.
   }
 }
 
 // Each question has a task of its own. Returns false if the socket failed.
-fn answer_until_canceled(socket: net.Socket, household: Household, key_hash: KeyHash) -> Bool {
+fn answer_until_canceled(socket: net.Socket, household: Household, keys: KeyHashes) -> Bool {
   tasks.workers<Datagram>(
     max_tasks: answering.max_waiting(household) + spare_tasks,
     limits: tasks.request_limits,
     () => receive(socket),
-    datagram => respond(socket, household, key_hash, datagram),
+    datagram => respond(socket, household, keys, datagram),
   )
   tasks.is_canceled()
 }
 
-fn serve(address: net.Address, household: Household, key_hash: KeyHash) -> u8 {
+fn serve(address: net.Address, household: Household, keys: KeyHashes) -> u8 {
   _serving = serving.begin()
   socket = net.listen_udp(address.host, address.port)
   Console.line("listening on {address}")
   was_told_to_stop = tasks.cancel_when(
-    () => answer_until_canceled(socket, household, key_hash),
+    () => answer_until_canceled(socket, household, keys),
     () => { _ = Signal.wait_for_term() },
   )
   if was_told_to_stop { 0 } else { io.report(1, "timeleft: the socket failed") }
@@ -92,22 +104,41 @@ fn serve(address: net.Address, household: Household, key_hash: KeyHash) -> u8 {
 // With a key that didn't fit in a question as one word, every site would be blocked.
 fn is_sendable(key: Str) -> Bool { key.size <= max_key_size and key.words().count() == 1 }
 
+// Returns none if the key is unset.
+fn parent_key_hash(router: KeyHash) -> KeyHash? {
+  // `settings.secret` alone would take an empty key for an unset one.
+  if Env.get_hidden("PARENT_KEY") is none { return none }
+  key = settings.secret("PARENT_KEY")?.expose().exact_bytes() else []
+  if not (1 <= key.size <= max_parent_key_size) or key.any(byte => byte.is_space()) {
+    fail settings.invalid("PARENT_KEY", "must be one word of at most {max_parent_key_size} bytes")
+  }
+
+  hash = sha256.sha256(key)
+  if hash == router {
+    fail settings.invalid("PARENT_KEY", "must differ from ROUTER_KEY")
+  }
+
+  hash
+}
+
 // The exit code is 2 for a bad option, key or rules file, 3 if the data is in use, 4 if it's
 // damaged, and 1 for any other failure.
 fn main() -> u8 {
   system.private_file_modes()  // so that this machine's other users can't read what it saves
   options = cli.read<Options>("timeleft")
   household = rules_file.load(options.rules.path()) catch e { return io.report(2, "timeleft: {e}") }
-  key_hash = config.secret_hash("ROUTER_KEY")
+  router = config.secret_hash("ROUTER_KEY")
   if settings.secret("ROUTER_KEY") is some(key) and not is_sendable(key.expose()) {
     return io.report(2, "timeleft: ROUTER_KEY must be one word of at most {max_key_size} bytes")
   }
 
+  parent = parent_key_hash(router) catch e { return settings.report(e) }
+  keys = KeyHashes { router, parent }
   data: Path = options.data?.path() else "data"
   with saved_state.Store = database.open_in(data) {
     // This does without `database.upkeep()`, whose scheduled rewrites hold up every answer for as
     // long as the disk takes. They only erase removed rows, and none is ever removed here.
-    exit_code = serve(options.listen, household, key_hash)
+    exit_code = serve(options.listen, household, keys)
     database.close()
     exit_code
   }

@@ -5,6 +5,7 @@ import ./sites { Site }
 import ./verdict { Verdict, allows }
 import ./wording
 
+pub const max_datagram_size = 1024
 const max_id_size = 32
 
 // The router's tag for a question, which the reply repeats.
@@ -17,12 +18,13 @@ pub type KeyHash = [u8; 32]
 // `device` is none if its name isn't valid, which mustn't keep it from an always-open site.
 pub data Question { device: Device?, site: Site }
 
-// Why a question got neither a yes nor a no.
+// Why a question got neither a yes nor a no, or a parent's message no OK.
 pub table Problem | code: Str {
   malformed       | "malformed"
   wrong_key       | "wrong-key"
   bad_device      | "bad-device"
   bad_site        | "bad-site"
+  unknown_child   | "unknown-child"
   not_saved       | "not-saved"
 }
 

@@ -63,10 +63,15 @@ pub Mistake is Shown {
 pub fn load(file: Path) -> Household { json.decode_strict<RulesFile>(io.read(file)).to_household() }
 
 fn RulesFile.to_household(self) -> Household {
+  home = tzdata.load(@time_zone) else fail Mistake.unknown_zone(@time_zone)
+  lists = @directory()
+  children = @children.map(entry => Child { name: entry.name, limits: entry.limits(@categories) })
   Household {
-    home: tzdata.load(@time_zone) else fail Mistake.unknown_zone(@time_zone),
-    directory: @directory(),
-    owners: @owners(),
+    home,
+    directory: lists,
+    owners: @owners(children),
+    children,
+    timed_categories: @categories.filter(it => it.night_only is none).map(it => Text(it.name)),
   }
 }
 
@@ -100,15 +105,13 @@ fn add_site(edit lists: Directory, site: Site, take category: Category) {
   lists.categories[name] = category
 }
 
-fn RulesFile.owners(self) -> Map<Device, Owner> {
+// `children` has one for each of the file's entries.
+fn RulesFile.owners(self, children: [Child]) -> Map<Device, Owner> {
   var owners = Map<Device, Owner>(), names = Set<Text>()
   add_devices(edit owners, @unrestricted_devices, :unrestricted)
-  for entry in @children {
+  for at, entry in @children {
     if not names.add(entry.name) { fail Mistake.repeated(entry.name) }
-    add_devices(edit owners, entry.devices, :child(Child {
-      name: entry.name,
-      limits: entry.limits(@categories),
-    }))
+    add_devices(edit owners, entry.devices, :child(children[at]))
   }
 
   owners

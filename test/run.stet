@@ -32,16 +32,24 @@ fn rules(device: Str) -> Text {
     """
 }
 
-fn start_server(port: net.Port) -> exec.Child {
+fn launch(port: net.Port, parent_key: Setting) -> exec.Child {
   program = Env.get("PROGRAM") else panic("PROGRAM isn't set")
   command = exec.any_program(program, ["--listen", "127.0.0.1:{port}", "--rules", "rules.json"])
   options = exec.Start {
     output: :pipe,
     error: :inherit,
-    settings: [exec.EnvVar { name: "ROUTER_KEY", value: "sesame" }],
+    settings: [
+      exec.EnvVar { name: "ROUTER_KEY", value: "sesame" },
+      exec.EnvVar { name: "PARENT_KEY", value: parent_key },
+    ],
   }
 
   :started(server) = exec.start(command, options) else panic("the server didn't start")
+  server
+}
+
+fn start_server(port: net.Port) -> exec.Child {
+  server = launch(port, "mellon")
   if Exec.stream(server, :output)?.next() is none { panic("the server didn't start") }
   server
 }
@@ -64,6 +72,9 @@ fn main() {
   port = settings.port("PORT") else panic("PORT isn't set")
   longest_device = "d".repeat(64)
   io.save("rules.json", rules(longest_device))
+  refused = tasks.limit_waits(20s, () => exec.wait_for_end(launch(port, "")))
+  if refused is not :exited(2) { panic("an empty key wasn't refused") }
+
   server = start_server(port)
   :ok(router) = Udp.connect("127.0.0.1", port) else panic("no socket")
 

@@ -1,0 +1,52 @@
+// The datagrams that a parent and the server exchange. README.md describes them.
+import sha256
+import ./household { Child, Household }
+import ./meter { Allowance, Meter }
+import ./protocol { Id, KeyHash, Problem, max_datagram_size }
+import ./usage { Usage }
+
+// A message's first four words are its verb, its id, the key and the child.
+pub table Verb | word: Str | min_words: Int | max_words: Int {
+  status       | "STATUS"  | 4              | 4
+}
+
+// A message that has the parent's key.
+pub data Message { child: Child }
+
+// Returns none for a datagram that isn't meant as a parent's message.
+pub fn heading_of(datagram: [u8]) -> (Verb, Id)? {
+  [first, id, ..] = datagram.words().list()[..] else return none
+  (try Verb.all.first_where(verb => first == verb.word), try Id.of(try id.utf8()))
+}
+
+pub fn parse(verb: Verb, datagram: [u8], key_hash: KeyHash?, household: Household) -> Message
+    fails Problem {
+  words = datagram.words().list()
+  if not (verb.min_words <= words.size <= verb.max_words) { fail :malformed }
+  if not sha256.constant_time_eq(sha256.sha256(words[2]), key_hash else fail :wrong_key) {
+    fail :wrong_key
+  }
+
+  child = household.children.first_where(it => words[3] == as_word(it.name))
+  Message { child: child else fail :unknown_child }
+}
+
+// A word is compared with this, and never decoded, so each name has just one spelling.
+fn as_word(name: Str) -> Text { name.replace("%", "%25").replace(" ", "%20") }
+
+pub fn day_line(id: Id, child: Child, categories: [Text], usage: Usage) -> Text {
+  var line = "OK {id} paused=0{tally("total", usage.total, child.limits.daily)}"
+  var size_if_cut = line.size
+  for name in categories {
+    line.add(tally(name, usage.meter_for(name), child.limits.categories.get(name)))
+    if line.size + "\n".size > max_datagram_size { return "{line[..size_if_cut]} more\n" }
+    if line.size + " more\n".size <= max_datagram_size { size_if_cut = line.size }
+  }
+
+  "{line}\n"
+}
+
+fn tally(name: Str, used: Meter, limit: Allowance?) -> Text {
+  allowed = if limit is some(allowance) { "{allowance}" } else { "-" }
+  " {as_word(name)}={used.minutes}/{allowed}"
+}
