@@ -65,6 +65,19 @@ pub fn WallClock.seconds_to_midnight(self) -> Size {
   min(day - @second, @next_change?.after else day)
 }
 
+// Returns how long it really is until the date changes, even if the clocks change first.
+pub fn WallClock.seconds_left_today(self) -> Size {
+  claim result > 0 and every wait in 0..result { @is_today_after(wait) }
+  claim not @is_today_after(result)
+
+  plain = day - @second
+  change = @next_change else return plain
+  if plain < change.after { return plain }
+
+  landing = @second + change.after + change.shift
+  if 0 <= landing < day { change.after + day - landing } else { change.after }
+}
+
 // How far past the start of today the clocks will be in `wait` seconds.
 spec fn WallClock.reading_after(self, wait: Int) -> Int {
   shift = if @next_change is some(change) and wait >= change.after { Int(change.shift) } else { 0 }

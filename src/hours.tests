@@ -28,6 +28,20 @@ test "hours whose start the clocks skip begin at the jump" {
   expect seconds_to_edge("01:30-07:00", "Europe/London", "2027-03-28T00:59:50Z") == 10
 }
 
+// Santiago's clocks go back to 23:00 as that April day ends, and skip September's first hour.
+test "the time left today allows for a change of the clocks" {
+  (zone_name, now, hours) = each(
+    ("Europe/London", "2027-01-11T00:00:00Z", 24),
+    ("Europe/London", "2027-03-28T00:00:00Z", 23),
+    ("Europe/London", "2027-10-30T23:00:00Z", 25),
+    ("America/Santiago", "2027-04-03T23:00:00-03:00", 2),
+    ("America/Santiago", "2027-09-04T23:00:00-04:00", 1),
+  )
+  home = tzdata.load(zone_name) else panic("no such zone")
+  clock = WallClock.at(home, time.parse(now) else panic("that isn't a time"))
+  expect clock.seconds_left_today() == hours * 3600
+}
+
 // Lord Howe's clocks move by half an hour, and Santiago's change at midnight.
 test "around a clock change, the edge is the one found by reading the clock every ten minutes" {
   (zone_name, eve) = each(

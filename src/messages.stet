@@ -47,6 +47,6 @@ pub fn day_line(id: Id, child: Child, categories: [Text], usage: Usage) -> Text 
 }
 
 fn tally(name: Str, used: Meter, limit: Allowance?) -> Text {
-  allowed = if limit is some(allowance) { "{allowance}" } else { "-" }
+  allowed = if limit is some(allowance) { "{used.allowance_with_gifts(allowance)}" } else { "-" }
   " {as_word(name)}={used.minutes}/{allowed}"
 }

@@ -17,15 +17,23 @@ spec fn night_hours(activity: Activity) -> Hours? {
 }
 
 spec fn has_time(used: Meter, limit: Allowance?, now: UnixSeconds) -> Bool {
-  allowance = limit else return true
+  in_rules = limit else return true
+  allowance = min(in_rules + used.given, 1440)
   used.minutes < allowance or (used.minutes == allowance and used.is_running(now))
 }
 
 // Whether the allowance covers what has been used, and `seconds` more.
-spec fn covers(limit: Allowance?, used: Meter, now: UnixSeconds, seconds: Int) -> Bool {
-  allowance = limit else return true
+spec fn fits(allowance: Int, used: Meter, now: UnixSeconds, seconds: Int) -> Bool {
   used.minutes <= allowance
     and used.minutes * 60 - used.paid_seconds(now) + seconds <= allowance * 60
+}
+
+// The same for a limit in the rules, to which gifts count only if those seconds are all today's.
+spec fn covers(limit: Allowance?, used: Meter, clock: WallClock, seconds: Int) -> Bool {
+  allowance = limit else return true
+  fits(allowance, used, clock.unix_time, seconds)
+    or (fits(min(allowance + used.given, 1440), used, clock.unix_time, seconds)
+      and every wait in 0..seconds { clock.is_today_after(wait) })
 }
 
 // Whether the verdict's reason is true. A yes has to name a limit that's reached just as its time
@@ -51,9 +59,9 @@ spec fn is_explained(
   is_bedtime = limits.bedtime.include(clock.second)
   match given.reason {
     :until_bedtime(hours) => hours == limits.bedtime and hours.include_after(clock, left)
-    :daily_left => not covers(limits.daily, usage.total, now, left + 1)
+    :daily_left => not covers(limits.daily, usage.total, clock, left + 1)
     :category_left(name) => activity.category?.name == some(name)
-      and not covers(limits.categories.get(name), usage.meter_for(name), now, left + 1)
+      and not covers(limits.categories.get(name), usage.meter_for(name), clock, left + 1)
     :bedtime(hours) => hours == limits.bedtime and is_bedtime
     :daily_used_up => not is_bedtime and not has_time(usage.total, limits.daily, now)
     :category_used_up(name) => activity.category?.name == some(name)
@@ -104,12 +112,12 @@ pub fn decide(limits: Limits, activity: Activity, usage: Usage, clock: WallClock
         every wait in 0..left { night.include_after(clock, wait) }
       } else {
         (every wait in 0..left { not limits.bedtime.include_after(clock, wait) })
-          and covers(limits.daily, result.usage.total, now, left)
+          and covers(limits.daily, result.usage.total, clock, left)
           and if activity.category is some(category) {
             covers(
               limits.categories.get(category.name),
               result.usage.meter_for(category.name),
-              now,
+              clock,
               left,
             )
           }
@@ -166,7 +174,7 @@ fn decide_timed(limits: Limits, activity: Activity, usage: Usage, clock: WallClo
   category = activity.category?.name
   var reason = Reason.until_bedtime(limits.bedtime), time_left = to_bedtime_edge
   if limits.daily is some(allowance) {
-    left = usage.total.seconds_left(allowance, now)
+    left = seconds_allowed(allowance, usage.total, clock)
     if left == 0 {
       return refuse(:daily_used_up, usage, clock.seconds_to_midnight())
     }
@@ -178,7 +186,7 @@ fn decide_timed(limits: Limits, activity: Activity, usage: Usage, clock: WallClo
   }
 
   if category is some(name) and limits.categories.get(name) is some(allowance) {
-    left = usage.meter_for(name).seconds_left(allowance, now)
+    left = seconds_allowed(allowance, usage.meter_for(name), clock)
     if left == 0 {
       return refuse(:category_used_up(name), usage, clock.seconds_to_midnight())
     }
@@ -200,6 +208,12 @@ fn decide_timed(limits: Limits, activity: Activity, usage: Usage, clock: WallClo
   charged = usage.after_request(category, now)
   reuse = min(time_left, charged.paid_seconds(category, now))
   Decision { verdict: Verdict { reason, time_left, reuse }, usage: charged }
+}
+
+// A gift lapses at midnight, so only the rules' own allowance can reach past it.
+fn seconds_allowed(allowance: Allowance, used: Meter, clock: WallClock) -> Size {
+  with_gifts = used.seconds_left(used.allowance_with_gifts(allowance), clock.unix_time)
+  max(used.seconds_left(allowance, clock.unix_time), min(with_gifts, clock.seconds_left_today()))
 }
 
 // `lasts` is how long the reason will hold.
@@ -250,8 +264,9 @@ pub proof fn no_request_revives_an_allowance(
   }
 }
 
-// A router that reuses a refusal never blocks a child who would by then get a yes. Their usage
-// can be whatever other requests have made it, or anything at all once the day has changed.
+// Unless a parent gives time, a router that reuses a refusal never blocks a child who would by then
+// get a yes. Their usage can be whatever other requests have made it, or anything at all once the
+// day has changed.
 pub proof fn a_reused_refusal_is_still_right(
   limits: Limits,
   activity: Activity,

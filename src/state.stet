@@ -47,9 +47,10 @@ fn charges_once(earlier: Usage, later: Usage) -> Bool {
     and later.categories.all((name, used) => is_fair_step(earlier.meter_for(name), used))
 }
 
-// A meter either stays as it is, or gains one minute that doesn't begin during the one before.
+// Gifts aside, a meter either stays as it is, or gains one minute that doesn't begin during the one
+// before.
 fn is_fair_step(earlier: Meter, later: Meter) -> Bool {
-  if later == earlier { return true }
+  if later.minutes == earlier.minutes and later.latest_start == earlier.latest_start { return true }
   start = later.latest_start else return false
   was_paid = earlier.latest_start is some(paid) and 0 <= Int(start) - Int(paid) < 60
   Int(later.minutes) == Int(earlier.minutes) + 1 and not was_paid

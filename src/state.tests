@@ -1,4 +1,5 @@
 import time { UnixSeconds }
+import ./usage { Gift }
 
 const friday = time.Date { year: 2027, month: 1, day: 8 }
 const saturday = time.Date { year: 2027, month: 1, day: 9 }
@@ -38,6 +39,12 @@ test "a change that charges one new minute is saved" {
   expect broken_by_saving(with_games(used(6, 999), used(3, 999))) == ""
   expect broken_by_saving(with_games(used(1, 1060), used(0, 1000)), saturday) == ""
   expect broken_by((edit state) => state.record("Ida", friday, Usage { total: used(1, 0) })) == ""
+}
+
+test "a gift is saved, even as the first change of a day" {
+  gift = Gift { minutes: 15, raises_total: true, category: "video" }
+  date = each(friday, saturday)
+  expect broken_by_saving(sample().usage("Maya", date).after_gift(gift), date) == ""
 }
 
 test "a change that gives minutes back isn't saved" {

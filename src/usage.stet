@@ -1,15 +1,18 @@
-// What one child has used in one day, on all of their devices together.
+// What one child has used and been given in one day, on all of their devices together.
 import time { UnixSeconds }
-import ./meter { Meter }
+import ./meter { Allowance, Meter }
 
 // A minute with both a game and a video in it counts once in `total`, and once in each category.
 pub data Usage { total: Meter = Meter {}, categories: Map<Text, Meter> = Map() }
+
+// Extra minutes for the day's total, for one category, or for both.
+pub data Gift { minutes: Allowance, raises_total: Bool, category: Text? }
 
 pub fn Usage.meter_for(self, category: Str) -> Meter {
   claim if @categories.has(category) {
     result == @categories[category]
   } else {
-    result.minutes == 0 and result.latest_start is none
+    result.minutes == 0 and result.latest_start is none and result.given == 0
   }
 
   @categories.get(category) else Meter {}
@@ -28,6 +31,27 @@ pub fn Usage.after_request(self, category: Text?, now: UnixSeconds) -> Usage {
 
   var usage = Usage { ..self, total: @total.after_request(now) }
   if category is some(name) { usage.categories[name] = @meter_for(name).after_request(now) }
+  usage
+}
+
+pub spec fn Usage.is_raised_from(self, was: Usage, gift: Gift) -> Bool {
+  @total == (if gift.raises_total { was.total.after_gift(gift.minutes) } else { was.total })
+    and every name: Text {
+      earlier = was.meter_for(name)
+      @meter_for(name)
+        == if gift.category == some(name) { earlier.after_gift(gift.minutes) } else { earlier }
+    }
+}
+
+pub fn Usage.after_gift(self, gift: Gift) -> Usage {
+  claim result.is_raised_from(self, gift)
+
+  var usage = copy self
+  if gift.raises_total { usage.total = @total.after_gift(gift.minutes) }
+  if gift.category is some(name) {
+    usage.categories[name] = @meter_for(name).after_gift(gift.minutes)
+  }
+
   usage
 }
 
