@@ -18,9 +18,9 @@ import ./protocol { KeyHash, max_datagram_size }
 import ./rules_file
 import ./state { State, database }
 
-// The saved minutes change only through `charge`, whose claims say how.
-claim never uses saved_state.Database.change except [answering.answer_child]
-claim never uses State.record except [answering.charge]
+// The saved minutes change only through `charge` and `carry_out`, whose claims say how.
+claim never uses saved_state.Database.change except [answering.answer_child, parenting.save]
+claim never uses State.record except [answering.charge, parenting.carry_out]
 
 // Nothing is sent but the replies.
 claim never uses Udp except [net.listen_udp, Udp.receive, respond]
@@ -82,7 +82,7 @@ fn respond(socket: net.Socket, household: Household, keys: KeyHashes, datagram: 
 // Each question has a task of its own. Returns false if the socket failed.
 fn answer_until_canceled(socket: net.Socket, household: Household, keys: KeyHashes) -> Bool {
   tasks.workers<Datagram>(
-    max_tasks: answering.max_waiting(household) + spare_tasks,
+    max_tasks: answering.max_waiting(household) + parenting.max_waiting + spare_tasks,
     limits: tasks.request_limits,
     () => receive(socket),
     datagram => respond(socket, household, keys, datagram),
@@ -137,7 +137,8 @@ fn main() -> u8 {
   data: Path = options.data?.path() else "data"
   with saved_state.Store = database.open_in(data) {
     // This does without `database.upkeep()`, whose scheduled rewrites hold up every answer for as
-    // long as the disk takes. They only erase removed rows, and none is ever removed here.
+    // long as the disk takes. They only erase removed rows, and none that's removed here has to be
+    // erased.
     exit_code = serve(options.listen, household, keys)
     database.close()
     exit_code

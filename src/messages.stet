@@ -3,15 +3,23 @@ import sha256
 import ./household { Child, Household }
 import ./meter { Allowance, Meter }
 import ./protocol { Id, KeyHash, Problem, max_datagram_size }
-import ./usage { Usage }
+import ./receipts { Fingerprint }
+import ./usage { Gift, Usage }
 
 // A message's first four words are its verb, its id, the key and the child.
 pub table Verb | word: Str | min_words: Int | max_words: Int {
   status       | "STATUS"  | 4              | 4
+  give         | "GIVE"    | 5              | 6
 }
 
-// A message that has the parent's key.
-pub data Message { child: Child }
+// A message that has the parent's key. Its `details` are the words after the child. They're read
+// later, since a repeat gets OK even if the rules no longer have what it names.
+pub data Message { verb: Verb, child: Child, details: List<List<u8>>, fingerprint: Fingerprint }
+
+pub type Minutes = Int where 1 <= it <= 1440
+
+// What a message asks to have changed.
+pub type Order = give(Gift)
 
 // Returns none for a datagram that isn't meant as a parent's message.
 pub fn heading_of(datagram: [u8]) -> (Verb, Id)? {
@@ -28,7 +36,37 @@ pub fn parse(verb: Verb, datagram: [u8], key_hash: KeyHash?, household: Househol
   }
 
   child = household.children.first_where(it => words[3] == as_word(it.name))
-  Message { child: child else fail :unknown_child }
+  Message {
+    verb,
+    child: child else fail :unknown_child,
+    details: words[4..].map(word => copy word),
+    fingerprint: sha256.sha256((words[..2] + words[3..]).join(" ")),  // The key is left out.
+  }
+}
+
+// Returns none if the message changes nothing.
+pub fn Message.order(self, categories: [Text]) -> Order? fails Problem {
+  match @verb {
+    :status => none
+    :give => :give(@gift(categories))
+  }
+}
+
+fn Message.minutes(self) -> Minutes fails Problem {
+  Minutes.of(@details[0].to_u64() else fail :bad_minutes) else fail :bad_minutes
+}
+
+fn Message.gift(self, categories: [Text]) -> Gift fails Problem {
+  minutes = @minutes()
+  limits = @child.limits
+  var category: Text? = none
+  if @details.get(1) is some(word) {
+    name = categories.first_where(it => word == as_word(it)) else fail :unknown_category
+    if limits.categories.has(name) { category = name }
+  }
+
+  if limits.daily is none and category is none { fail :no_limit }
+  Gift { minutes, raises_total: limits.daily is not none, category }
 }
 
 // A word is compared with this, and never decoded, so each name has just one spelling.

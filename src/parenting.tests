@@ -1,11 +1,15 @@
 // These tests send a parent's messages to the real main, on a simulated network, disk and clock.
+import tasks
 import time
-import server/scenarios { checkpoint, move_clock, send_sigterm, start, udp_connect_to, write_bytes }
+import server/scenarios {
+  checkpoint, count_writes_containing, kill, power_loss, set_disk_fault, wait, write_file,
+  move_clock, send_sigterm, start, udp_connect_to, write_bytes,
+}
 import ./main
 
 with scenarios
 
-const rules = """
+const family = """
   \{
     "time_zone": "Europe/London",
     "always_open": ["wikipedia.org"],
@@ -33,7 +37,7 @@ fn with_server(scene: fn(), parent_key: [Str] = ["PARENT_KEY=mellon"]) {
     main.main,
     settings: parent_key
       + ["ROUTER_KEY=sesame", "--listen", "127.0.0.1:8090", "--rules", "rules.json"],
-    files: [("rules.json", rules)],
+    files: [("rules.json", family)],
     () => {
       set_clock("10:00:00")
       scene()
@@ -88,9 +92,26 @@ test "a faulty message gets the first error that applies" {
       ("STATUS 1", "malformed"),
       ("STATUS 1 guess Maya today", "malformed"),
       ("STATUS 1 guess Nobody", "wrong-key"),
+      ("GIVE 1 guess Maya", "malformed"),
+      ("GIVE 1 mellon Maya 5 games now", "malformed"),
+      ("GIVE 1 sesame Maya 5", "wrong-key"),
+      ("GIVE 1 mellon Nobody 0", "unknown-child"),
+      ("GIVE 1 mellon Leo 0 chess", "bad-minutes"),
+      ("GIVE 1 mellon Maya 1441", "bad-minutes"),
+      ("GIVE 1 mellon Maya +5", "bad-minutes"),
+      ("GIVE 1 mellon Maya -5", "bad-minutes"),
+      ("GIVE 1 mellon Maya 5.0", "bad-minutes"),
+      ("GIVE 1 mellon Maya 18446744073709551621", "bad-minutes"),
+      ("GIVE 1 mellon Leo 5 downloads", "unknown-category"),
+      ("GIVE 1 mellon Maya 5 Games", "unknown-category"),
+      ("GIVE 1 mellon Maya 5 total", "unknown-category"),
+      ("GIVE 1 mellon Leo 5", "no-limit"),
+      ("GIVE 1 mellon Leo 5 100%25%20fun", "no-limit"),
     ] {
       expect send(message) == "ERROR 1 {code}"
     }
+
+    expect count_writes_containing("Maya") == 0 and count_writes_containing("Leo") == 0
   })
 }
 
@@ -135,5 +156,150 @@ test "any word of up to 256 bytes works as the parent's key" {
   key = each("k", "é".repeat(128), "a\u{1}z", "a\u{b}z")
   with_server(parent_key: ["PARENT_KEY={key}"], () => {
     expect send("STATUS 1 {key} Maya").starts_with("OK 1 ")
+  })
+}
+
+fn restart_with(piece: Str, replacement: Str) {
+  expect family.contains(piece)
+  write_file("rules.json", family.replace(piece, replacement))
+  start([])
+}
+
+test "a gift raises the limits that the child has, and nobody else's" {
+  with_server(() => {
+    expect send("GIVE 1 mellon Maya 5").starts_with("OK 1 paused=0 total=0/15 games=0/2 ")
+    expect send("GIVE 2 mellon Maya 5 games").starts_with("OK 2 paused=0 total=0/20 games=0/7 ")
+    expect send("GIVE 3 mellon Maya 1 100%25%20fun")
+      == "OK 3 paused=0 total=0/21 games=0/7 100%25%20fun=0/-"
+    expect ask("phone", "roblox.com").starts_with("NO 1 0 59 category-used-up")
+    expect send("GIVE 4 mellon Leo 1 games").starts_with("OK 4 paused=0 total=0/- games=0/1 ")
+    expect ask("phone", "roblox.com").starts_with("YES 1 59 59 category-left")
+  })
+}
+
+test "a gift stays on top of the allowance that's in the rules after a restart" {
+  with_server(() => {
+    expect send("GIVE 1 mellon Maya 1435 games").contains(" total=0/1440 games=0/1437 ")
+    restart_with(`"daily_minutes": 10`, `"daily_minutes": 1`)
+    expect day_of("Maya").contains(" total=0/1436 games=0/1437 ")
+    expect send("GIVE 2 mellon Maya 1440 games").contains(" total=0/1440 games=0/1440 ")
+  })
+}
+
+test "a gift doesn't raise a limit that's added later" {
+  with_server(() => {
+    expect send("GIVE 1 mellon Leo 5 games").starts_with("OK")
+    restart_with(`["phone"],`, `["phone"], "daily_minutes": 30,`)
+    expect day_of("Leo").contains(" total=0/30 games=0/5 ")
+  })
+}
+
+test "a gift lapses at midnight, and its repeat isn't given on the new day" {
+  with_server(() => {
+    set_clock("23:59:30")
+    expect send("GIVE 1 mellon Leo 5 games").contains(" games=0/5 ")
+    expect ask("phone", "roblox.com").starts_with("YES 1 29 29 category-left")
+    set_clock("00:00:31", day: 12)
+    expect send("GIVE 1 mellon Leo 5 games").contains(" games=0/0 ")
+    expect ask("phone", "roblox.com").starts_with("NO 1 0 59 category-used-up")
+  })
+}
+
+test "a repeat has the same id and words, whatever its spacing and whatever came between" {
+  with_server(() => {
+    expect send("GIVE 1 mellon Maya 5").contains(" total=0/15 ")
+    expect send("GIVE 1 mellon Maya 6").contains(" total=0/21 ")
+    expect send("GIVE 2 mellon Maya 5").contains(" total=0/26 ")
+    power_loss()
+    start([])
+    set_clock(each("09:59:00", "10:09:59"))
+    expect send("GIVE 3 mellon Leo 5 games").starts_with("OK")
+    expect send("GIVE  1\tmellon Maya 5\n", from: "another").contains(" total=0/26 ")
+    expect send("GIVE 1 sesame Maya 5") == "ERROR 1 wrong-key"
+    set_clock("10:10:01")
+    for _ in 0..2 { expect send("GIVE 1 mellon Maya 5").contains(" total=0/31 ") }
+  })
+}
+
+test "a repeat gets OK even if its limit has since left the rules" {
+  with_server(() => {
+    expect send("GIVE 1 mellon Maya 5").starts_with("OK")
+    restart_with(`"daily_minutes": 10,`, "")
+    expect send("GIVE 1 mellon Maya 5").starts_with("OK 1 paused=0 total=0/- ")
+    expect send("GIVE 2 mellon Maya 5") == "ERROR 2 no-limit"
+  })
+}
+
+// If the date jumped, a copy would rightly be a new gift.
+test "whatever fails, a gift that two parents send at once, and then again, counts once" {
+  with_server(() => {
+    replies = simulate(except: [:clock_jump], () => {
+      tasks.map_index(2, i => send("GIVE 1 mellon Maya 5", from: "parent-{i}"))
+    })
+
+    for reply in replies {
+      expect reply.contains(" total=0/15 ") or reply == "ERROR 1 not-saved" or reply == ""
+    }
+
+    kill()
+    start([])
+    if replies.any(reply => reply.starts_with("OK")) {
+      expect day_of("Maya").contains(" total=0/15 ")
+    }
+
+    set_clock("10:09:00")
+    expect send("GIVE 1 mellon Maya 5").contains(" total=0/15 ")
+  })
+}
+
+test "a gift that can't be saved can be sent again, and the day is still shown" {
+  with_server(() => {
+    set_disk_fault(each(:full, :error))
+    expect send("GIVE 1 mellon Maya 5") == "ERROR 1 not-saved"
+    expect day_of("Maya").contains(" total=0/10 ")
+    set_disk_fault(:ok)
+    wait(1m)
+    expect send("GIVE 1 mellon Maya 5").contains(" total=0/15 ")
+  })
+}
+
+test "a parent who keeps sending a gift through a long hang of the disk gives it once" {
+  with_server(() => {
+    expect ask("phone", "a.org").starts_with("YES")
+    set_disk_fault(:slow(1h))
+    for _ in 0..6 {
+      expect send("GIVE 1 mellon Maya 5") == ""
+      expect day_of("Maya").contains(" total=0/10 ")
+      wait(4m)
+    }
+
+    set_disk_fault(:ok)
+    wait(1m)
+    for _ in 0..6 { expect send("").starts_with("OK 1 paused=0 total=0/15 ") }
+  })
+}
+
+test "a flood of gifts during a hang of the disk leaves always-open sites open" {
+  with_server(() => {
+    expect ask("phone", "a.org").starts_with("YES")
+    set_disk_fault(:slow(10m))
+    udp_connect_to("flood", 8090)
+    for i in 0..4500 { _ = write_bytes("flood", "GIVE {i} mellon Maya 1", 1ms) }
+
+    expect send("GIVE last mellon Maya 1") == "ERROR last not-saved"
+    expect ask("tablet", "wikipedia.org").starts_with("YES")
+  })
+}
+
+test "the parent's key is neither saved nor logged, even when a save fails" {
+  with_server(() => {
+    since = checkpoint()
+    expect send("GIVE 1 mellon Maya 5").starts_with("OK")
+    expect send("GIVE 2 mellon! Maya 5") == "ERROR 2 wrong-key"
+    set_disk_fault(:full)
+    expect send("GIVE 3 mellon Maya 5") == "ERROR 3 not-saved"
+
+    expect count_writes_containing("mellon") == 0 and not since.was_logged("mellon")
+    expect count_writes_containing("Maya") > 0 and since.was_logged("couldn't save")
   })
 }

@@ -19,13 +19,16 @@ pub type KeyHash = [u8; 32]
 pub data Question { device: Device?, site: Site }
 
 // Why a question got neither a yes nor a no, or a parent's message no OK.
-pub table Problem | code: Str {
-  malformed       | "malformed"
-  wrong_key       | "wrong-key"
-  bad_device      | "bad-device"
-  bad_site        | "bad-site"
-  unknown_child   | "unknown-child"
-  not_saved       | "not-saved"
+pub table Problem  | code: Str {
+  malformed        | "malformed"
+  wrong_key        | "wrong-key"
+  bad_device       | "bad-device"
+  bad_site         | "bad-site"
+  unknown_child    | "unknown-child"
+  bad_minutes      | "bad-minutes"
+  unknown_category | "unknown-category"
+  no_limit         | "no-limit"
+  not_saved        | "not-saved"
 }
 
 // Returns none for a datagram that isn't meant as a question. It gets no reply, since two servers

@@ -1,12 +1,16 @@
-// The saved data: each child's usage for each day.
+// The saved data: each child's usage for each day, and the parent's recent messages.
 import time
 import server/saved_state
 import server/store
 import ./meter { Meter }
+import ./receipts { Receipts }
 import ./usage { Usage }
 
 // Past days are kept, so that a clock that jumps to another date and back gives no time back.
-pub type State { days: store.Table<(Text, time.Date), Usage> = store.Table() }
+pub type State {
+  days: store.Table<(Text, time.Date), Usage> = store.Table(),
+  pub receipts: Receipts = Receipts(),
+}
 
 pub State is store.Tables
 

@@ -1,0 +1,48 @@
+// Remembers when each of a parent's recent messages was carried out, so that a repeat isn't.
+import server/store
+
+const repeat_window = 10m
+
+// This is far longer than the window, in case the clock is set back or a copy waits for the disk.
+const kept_for = 24h
+
+// Each new receipt clears away up to this many old ones, so that no change is large.
+const max_cleared = 100
+
+// The SHA-256 hash of a message's words, without its key.
+pub type Fingerprint = [u8; 32]
+
+data Receipt { at: Moment }
+data ReceiptIndexes { at: store.Index<Moment> }
+
+ReceiptIndexes is store.Indexes<Fingerprint, Receipt> {
+  fn add_keys(edit self, _fingerprint: Fingerprint, receipt: Receipt) { @at.add(receipt.at) }
+}
+
+pub type Receipts {
+  rows: store.Table<Fingerprint, Receipt, store.InMemory, ReceiptIndexes> = store.Table(),
+}
+
+pub Receipts is store.Tables
+
+pub fn Receipts.new() -> Receipts { Receipts {} }
+
+// A time in the future is recent too, or setting the clock back would let a gift count twice.
+pub fn is_recent(carried_out: Moment, now: Moment) -> Bool { now - carried_out < repeat_window }
+
+pub fn Receipts.time_of(self, fingerprint: Fingerprint) -> Moment? { @rows.get(fingerprint)?.at }
+
+pub fn Receipts.add(edit self, fingerprint: Fingerprint, now: Moment) {
+  for oldest in @rows.all_by(it => it.at).limit(max_cleared).keys() {
+    if @time_of(oldest) is some(at) and now - at > kept_for { @rows.remove(oldest) }
+  }
+
+  @rows.put(fingerprint, Receipt { at: now })
+}
+
+test "receipts are cleared away after a day" {
+  var receipts = Receipts()
+  for hour in 0..100 { receipts.add([u8(hour); 32], Moment.epoch() + 1h * hour) }
+
+  expect receipts.rows.size() == 25 and receipts.time_of([75; 32]) == Moment.epoch() + 75h
+}
