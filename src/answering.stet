@@ -25,8 +25,14 @@ pub fn max_waiting(household: Household) -> Int {
 
 data DiskIsBehind {}
 
-// A verdict, and when it was reached.
-data Decided { verdict: Verdict, at: Moment }
+data PausedWhileSaving {}
+
+PausedWhileSaving is Shown {
+  fn text(self) -> LogLine { "the child was paused before its yes could be sent" }
+}
+
+// A verdict, when it was reached, and whether it started a minute.
+data Decided { verdict: Verdict, at: Moment, was_charged: Bool }
 
 spec fn is_always_open(household: Household, site: Site) -> Bool {
   any listed in household.directory.always_open { site.is_within(listed) }
@@ -131,13 +137,20 @@ fn answer_child(home: Zone, child: Child, activity: Activity) -> Verdict {
       and any saved_state.Database<State>.state(_) returned saved { identical(state, saved.value) }
   }
 
+  claim before as_of_now(state, its_home, who, _) {
+    identical(its_home, home)
+      and identical(who, child)
+      and last saved_state.Database<State>.state(_) returned saved
+      and identical(state, saved.value)
+  }
+
   claim before charge(_, its_home, who, what) {
     identical(its_home, home) and identical(who, child) and what == activity
   }
 
   // The answer is a decision that costs nothing, or else one whose cost has been saved.
   claim if succeeds {
-    decide_if_free returned some(result) or any as_of_now(decided) returned sent {
+    decide_if_free returned some(result) or any as_of_now(_, _, _, decided) returned sent {
       sent == result
         and charge returned decided
         and saved_state.Database<State>.change<Decided> returned decided
@@ -168,7 +181,7 @@ fn answer_child(home: Zone, child: Child, activity: Activity) -> Verdict {
     })
   }) else fail DiskIsBehind {}
 
-  as_of_now(charged)
+  as_of_now(database.state(), home, child, charged)
 }
 
 // Without this, a router's retries would run up a minute every minute for as long as the disk hung.
@@ -189,7 +202,9 @@ fn decide_if_free(state: State, home: Zone, child: Child, activity: Activity) ->
     due = policy.decide(child.limits, activity, usage, clock)
     as_real_use = Activity { category: activity.category, is_background: false }
     is_free = policy.decide(child.limits, as_real_use, usage, clock).usage == usage
-    if is_free {
+    if state.pause_at(child.name, at) is some(pause) {
+      result == some(pause.refusal(home, at))
+    } else if is_free {
       due.usage == usage and result == some(due.verdict.as_sent(at, at))
     } else {
       result is none
@@ -197,6 +212,8 @@ fn decide_if_free(state: State, home: Zone, child: Child, activity: Activity) ->
   }
 
   at = Clock.now()
+  if state.pause_at(child.name, at) is some(pause) { return pause.refusal(home, at) }
+
   clock = WallClock.at(home, at)
   usage = state.usage(child.name, clock.date)
   real_use = Activity { ..activity, is_background: false }
@@ -213,21 +230,35 @@ fn charge(edit state: State, home: Zone, child: Child, activity: Activity) -> De
   // The verdict and the usage that's saved are one decision's, for this child and this day.
   spec then = WallClock.at(home, result.at)
   spec due = policy.decide(child.limits, activity, (old state).usage(child.name, then.date), then)
-  claim result.verdict == due.verdict and state.usage(child.name, then.date) == due.usage
+  claim if (old state).pause_at(child.name, result.at) is some(pause) {
+    result.verdict == pause.refusal(home, result.at) and identical(state, old state)
+  } else {
+    result.verdict == due.verdict and state.usage(child.name, then.date) == due.usage
+  }
+
+  claim result.was_charged or identical(state, old state)
   claim state.differs_only_at(old state, child.name, then.date)
 
   at = Clock.now()
+  if state.pause_at(child.name, at) is some(pause) {
+    return Decided { verdict: pause.refusal(home, at), at, was_charged: false }
+  }
+
   clock = WallClock.at(home, at)
   usage = state.usage(child.name, clock.date)
   decision = policy.decide(child.limits, activity, usage, clock)
-  if decision.usage != usage { state.record(child.name, clock.date, decision.usage) }
-  Decided { verdict: decision.verdict, at }
+  was_charged = decision.usage != usage
+  if was_charged { state.record(child.name, clock.date, decision.usage) }
+  Decided { verdict: decision.verdict, at, was_charged }
 }
 
-// Returns what's left of a verdict after the wait for the disk.
-fn as_of_now(decided: Decided) -> Verdict {
+// Returns what's left of a verdict after the wait for the disk. A pause may have been saved along
+// with it, and its OK may already have gone, so `state` has to be what's saved now.
+fn as_of_now(state: State, home: Zone, child: Child, decided: Decided) -> Verdict {
   claim any Clock.now() returned now {
-    if decided.verdict.is_over(decided.at, now) {
+    if state.pause_at(child.name, now) is some(pause) {
+      if decided.was_charged { fails } else { succeeds and result == pause.refusal(home, now) }
+    } else if decided.verdict.is_over(decided.at, now) {
       fails
     } else {
       succeeds and result == decided.verdict.as_sent(decided.at, now)
@@ -235,6 +266,11 @@ fn as_of_now(decided: Decided) -> Verdict {
   }
 
   now = Clock.now()
+  if state.pause_at(child.name, now) is some(pause) {
+    if decided.was_charged { fail PausedWhileSaving {} }  // A refusal never costs a minute.
+    return pause.refusal(home, now)
+  }
+
   waited = now.seconds() - decided.at.seconds()
   if allows(decided.verdict.reason) and decided.verdict.time_left is some(left) and waited >= left {
     fail DiskIsBehind {}

@@ -10,6 +10,8 @@ import ./usage { Gift, Usage }
 pub table Verb | word: Str | min_words: Int | max_words: Int {
   status       | "STATUS"  | 4              | 4
   give         | "GIVE"    | 5              | 6
+  pause        | "PAUSE"   | 5              | 5
+  resume       | "RESUME"  | 4              | 4
 }
 
 // A message that has the parent's key. Its `details` are the words after the child. They're read
@@ -19,7 +21,7 @@ pub data Message { verb: Verb, child: Child, details: List<List<u8>>, fingerprin
 pub type Minutes = Int where 1 <= it <= 1440
 
 // What a message asks to have changed.
-pub type Order = give(Gift)
+pub type Order = give(Gift) | pause(Minutes) | resume
 
 // Returns none for a datagram that isn't meant as a parent's message.
 pub fn heading_of(datagram: [u8]) -> (Verb, Id)? {
@@ -49,6 +51,8 @@ pub fn Message.order(self, categories: [Text]) -> Order? fails Problem {
   match @verb {
     :status => none
     :give => :give(@gift(categories))
+    :pause => :pause(@minutes())
+    :resume => :resume
   }
 }
 
@@ -72,8 +76,14 @@ fn Message.gift(self, categories: [Text]) -> Gift fails Problem {
 // A word is compared with this, and never decoded, so each name has just one spelling.
 fn as_word(name: Str) -> Text { name.replace("%", "%25").replace(" ", "%20") }
 
-pub fn day_line(id: Id, child: Child, categories: [Text], usage: Usage) -> Text {
-  var line = "OK {id} paused=0{tally("total", usage.total, child.limits.daily)}"
+pub fn day_line(
+  id: Id,
+  child: Child,
+  categories: [Text],
+  usage: Usage,
+  seconds_paused: Int,
+) -> Text {
+  var line = "OK {id} paused={seconds_paused}{tally("total", usage.total, child.limits.daily)}"
   var size_if_cut = line.size
   for name in categories {
     line.add(tally(name, usage.meter_for(name), child.limits.categories.get(name)))

@@ -69,10 +69,15 @@ fn carry_out(
       date = WallClock.at(home, now).date
       state.record(child, date, state.usage(child, date).after_gift(gift))
     }
+    :pause(minutes) => state.pause(child, until: now + 1m * minutes)
+    :resume => state.resume(child)
   }
 }
 
 fn show_day(id: Id, household: Household, child: Child) -> Text {
-  usage = database.state().usage(child.name, WallClock.at(household.home, Clock.now()).date)
-  messages.day_line(id, child, household.timed_categories, usage)
+  saved = database.state()
+  now = Clock.now()
+  usage = saved.usage(child.name, WallClock.at(household.home, now).date)
+  seconds_paused = saved.pause_at(child.name, now)?.seconds_left(now) else 0
+  messages.day_line(id, child, household.timed_categories, usage, seconds_paused)
 }

@@ -107,6 +107,11 @@ test "a faulty message gets the first error that applies" {
       ("GIVE 1 mellon Maya 5 total", "unknown-category"),
       ("GIVE 1 mellon Leo 5", "no-limit"),
       ("GIVE 1 mellon Leo 5 100%25%20fun", "no-limit"),
+      ("PAUSE 1 mellon Maya 5 games", "malformed"),
+      ("PAUSE 1 sesame Maya 5", "wrong-key"),
+      ("PAUSE 1 mellon Maya 0", "bad-minutes"),
+      ("RESUME 1 mellon Maya 5", "malformed"),
+      ("RESUME 1 sesame Maya", "wrong-key"),
     ] {
       expect send(message) == "ERROR 1 {code}"
     }
@@ -301,5 +306,141 @@ test "the parent's key is neither saved nor logged, even when a save fails" {
 
     expect count_writes_containing("mellon") == 0 and not since.was_logged("mellon")
     expect count_writes_containing("Maya") > 0 and since.was_logged("couldn't save")
+  })
+}
+
+fn is_paused(reply: Str) -> Bool { reply.starts_with("NO 1 0 60 paused ") }
+
+test "a pause refuses that child all but the always-open sites, ahead of any other reason" {
+  with_server(() => {
+    expect ask("tablet", "roblox.com").starts_with("YES")
+    expect send("PAUSE 1 mellon Maya 1440").starts_with("OK 1 paused=86400 total=1/10 ")
+    expect ask("watch", "roblox.com")
+      == "NO 1 0 60 paused A parent has paused your internet until 10:01."
+    expect ask("phone", "a.org").starts_with("YES") and ask("laptop", "a.org").starts_with("YES")
+    expect send("GIVE 2 mellon Maya 5").starts_with("OK 2 paused=86400 total=1/15 ")
+    for (time_of_day, day) in [("12:00:00", 11), ("21:00:00", 11), ("02:00:00", 12)] {
+      set_clock(time_of_day, day)
+      for site in ["a.org", "pool.ntp.org", "steamcontent.com"] {
+        expect is_paused(ask("tablet", site))
+      }
+
+      expect ask("tablet", "wikipedia.org").starts_with("YES")
+      expect day_of("Maya").contains(if day == 11 { " total=1/15 " } else { " total=0/10 " })
+      power_loss()
+      start([])
+    }
+  })
+}
+
+test "a pause replaces a longer one, and a resume ends it or does nothing" {
+  with_server(() => {
+    expect send("RESUME 1 mellon Maya").starts_with("OK 1 paused=0 ")
+    expect send("PAUSE 2 mellon Maya 60").starts_with("OK 2 paused=3600 ")
+    expect send("PAUSE 3 mellon Maya 5").starts_with("OK 3 paused=300 ")
+    expect send("RESUME 4 mellon Leo").starts_with("OK 4 paused=0 ")
+
+    // Late copies undo nothing, and don't start the pause again.
+    set_clock("10:02:00")
+    expect send("RESUME 1 mellon Maya").starts_with("OK 1 paused=181 ")
+    expect send("PAUSE 3 mellon Maya 5").starts_with("OK 3 paused=181 ")
+    expect is_paused(ask("tablet", "a.org"))
+
+    expect send("RESUME 5 mellon Maya").starts_with("OK 5 paused=0 ")
+    power_loss()
+    start([])
+    expect ask("tablet", "a.org").starts_with("YES 1 599 59 ")
+  })
+}
+
+test "a pause holds, and is shown, while the disk fails or hangs" {
+  with_server(() => {
+    expect send("PAUSE 1 mellon Maya 60").starts_with("OK")
+    set_disk_fault(each(:full, :error, :slow(10m)))
+    expect not send("RESUME 2 mellon Maya").starts_with("OK")
+    expect is_paused(ask("tablet", "a.org")) and not day_of("Maya").starts_with("paused=0 ")
+    expect ask("tablet", "wikipedia.org").starts_with("YES")
+  })
+}
+
+test "whatever fails, a pause that got its OK holds, and no minute is charged after it" {
+  with_server(() => {
+    datagrams = ["ASK 1 sesame tablet a.org", "PAUSE 1 mellon Maya 60", "ASK 1 sesame watch a.org"]
+    replies = simulate(except: [:clock_jump], () => {
+      tasks.map_index(3, i => send(datagrams[i], from: "sender-{i}"))
+    })
+
+    if not replies[1].starts_with("OK") { return }
+    power_loss()
+    start([])
+    set_clock("10:30:00")
+    expect is_paused(ask("tablet", "a.org"))
+    total = replies[1].words().get(3) else panic("an OK has a total")
+    expect day_of("Maya").contains(" {total} ")
+  })
+}
+
+// Sends each datagram a while after the one before, while each save takes two seconds. They share
+// a socket, so the replies that this returns are in the order that the server sent them.
+fn race(datagrams: [(Duration, Str)]) -> List<Text> {
+  expect ask("phone", "a.org").starts_with("YES")
+  set_disk_fault(:slow(2s))
+  udp_connect_to("race", 8090)
+  var replies = List<Text>()
+  for (delay, datagram) in datagrams {
+    if delay > 0s { wait(delay) }
+    replies.extend(
+      write_bytes("race", datagram, 1ms).bytes().utf8_lossy().lines().map(it => Text(it))
+    )
+  }
+
+  while replies.size < datagrams.size {
+    reply = send("", from: "race")
+    expect reply != ""
+    replies.extend(reply.lines().map(it => Text(it)))
+  }
+
+  replies
+}
+
+type Gap = Int where 0 <= it <= 5
+
+test "however a pause races with questions on a slow disk, no yes follows its OK" (
+  gaps: [Gap; 5],
+  pause_at: Gap,
+) {
+  var datagrams: List<Str> = [
+    "GIVE 1 mellon Leo 1 games",
+    "ASK 2 sesame tablet a.org",
+    "GIVE 3 mellon Leo 1 games",
+    "ASK 4 sesame watch roblox.com",
+    "ASK 5 sesame watch pool.ntp.org",
+  ]
+
+  datagrams.insert(pause_at, "PAUSE p mellon Maya 60")
+  with_server(() => {
+    replies =
+      race(List.filled_by(6, i => (500ms * (if i == 0 { 0 } else { gaps[i - 1] }), datagrams[i])))
+    ok_at = replies.find_where(reply => reply.starts_with("OK p ")) else panic("there's no OK")
+    expect not replies[ok_at..].any(reply => reply.starts_with("YES"))
+
+    // Nothing is charged after the OK, or for a refusal.
+    used = replies[ok_at].cut_text(" total=").1 else panic("an OK has a total")
+    expect day_of("Maya").ends_with(used)
+    if replies.count(reply => reply.starts_with("NO")) == 3 { expect used.starts_with("0/") }
+  })
+}
+
+// The pause's quick sync overtakes the minute's slow one, and saves them both.
+test "a question whose minute is saved along with a pause gets neither a yes nor a no" {
+  with_server(() => {
+    expect ask("phone", "a.org").starts_with("YES")
+    set_disk_fault(:slow(20s))
+    expect ask("tablet", "a.org") == ""
+    set_disk_fault(:ok)
+    _ = send("PAUSE 1 mellon Maya 60")
+    wait(20s)
+    expect send("", from: "router") == "ERROR 1 not-saved"
+    expect is_paused(ask("tablet", "a.org")) and day_of("Maya").contains(" total=1/10 ")
   })
 }

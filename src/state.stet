@@ -1,14 +1,16 @@
-// The saved data: each child's usage for each day, and the parent's recent messages.
+// The saved data: each child's usage for each day, their pause, and the parent's recent messages.
 import time
 import server/saved_state
 import server/store
 import ./meter { Meter }
+import ./pause { Pause }
 import ./receipts { Receipts }
 import ./usage { Usage }
 
 // Past days are kept, so that a clock that jumps to another date and back gives no time back.
 pub type State {
   days: store.Table<(Text, time.Date), Usage> = store.Table(),
+  pauses: store.Table<Text, Pause> = store.Table(),
   pub receipts: Receipts = Receipts(),
 }
 
@@ -85,3 +87,13 @@ pub spec fn State.differs_only_at(self, was: State, child: Str, date: time.Date)
 pub fn State.record(edit self, child: Str, date: time.Date, take usage: Usage) {
   @days.put((child, date), usage)
 }
+
+// Returns none if the child has no pause, or it's over by `now`.
+pub fn State.pause_at(self, child: Str, now: Moment) -> Pause? {
+  pause = try @pauses.get(child)
+  if now < pause.until { pause } else { none }
+}
+
+pub fn State.pause(edit self, child: Str, until: Moment) { @pauses.put(child, Pause { until }) }
+
+pub fn State.resume(edit self, child: Str) { @pauses.remove(child) }

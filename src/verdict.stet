@@ -1,5 +1,5 @@
 // What the server decides about one question.
-import ./hours { Hours }
+import ./hours { Hours, SecondOfDay }
 
 // Even an answer that won't change is reused only this long, so a parent's edits soon take effect.
 pub const max_reuse = 60
@@ -13,6 +13,7 @@ pub type Reason =
   | category_left(Text)
   | night(category: Text, hours: Hours)
   | unknown_device
+  | paused(until: SecondOfDay)
   | bedtime(Hours)
   | daily_used_up
   | category_used_up(Text)
@@ -26,6 +27,7 @@ pub table allows(reason: Reason) -> Bool {
   :category_left(_)    => true
   :night(_, _)         => true
   :unknown_device      => false
+  :paused(_)           => false
   :bedtime(_)          => false
   :daily_used_up       => false
   :category_used_up(_) => false

@@ -10,6 +10,7 @@ pub table code(reason: Reason) -> Str {
   :category_left(_)    => "category-left"
   :night(_, _)         => "night"
   :unknown_device      => "unknown-device"
+  :paused(_)           => "paused"
   :bedtime(_)          => "bedtime"
   :daily_used_up       => "daily-used-up"
   :category_used_up(_) => "category-used-up"
@@ -25,6 +26,7 @@ pub fn sentence(verdict: Verdict) -> Text {
     :category_left(name) => "You have {minutes_left(verdict)} left for {name} today."
     :night(name, night) => "This is open for {name} until {format_time(night.until)}."
     :unknown_device => "This device isn't on the family's list. Ask a parent to add it."
+    :paused(until) => "A parent has paused your internet until {format_time(until)}."
     :bedtime(bedtime) => "It's bedtime. You can go online again at {format_time(bedtime.until)}."
     :daily_used_up => "You have no more time online today."
     :category_used_up(name) => "You have no more time for {name} today."
