@@ -32,12 +32,12 @@ const family = """
   """
 
 // The scene begins at 10:00.
-fn with_server(scene: fn(), parent_key: [Str] = ["PARENT_KEY=mellon"]) {
+fn with_server(scene: fn(), parent_key: [Str] = ["PARENT_KEY=mellon"], data: [(Str, [u8])] = []) {
   scenarios.run(
     main.main,
     settings: parent_key
       + ["ROUTER_KEY=sesame", "--listen", "127.0.0.1:8090", "--rules", "rules.json"],
-    files: [("rules.json", family)],
+    files: data + [("rules.json", family.bytes)],
     () => {
       set_clock("10:00:00")
       scene()
@@ -55,7 +55,7 @@ fn ask(device: Str, site: Str) -> Text { send("ASK 1 sesame {device} {site}", fr
 
 // Sets the clock to a little way into this second, on a day of January 2027.
 fn set_clock(time_of_day: Str, day: Int = 11) {
-  moment = time.parse("2027-01-{day}T{time_of_day}Z") else panic("that isn't a time")
+  moment = time.parse("2027-01-{day.zero_pad(2)}T{time_of_day}Z") else panic("that isn't a time")
   move_clock(moment + 100ms - Clock.now())
 }
 
@@ -442,5 +442,19 @@ test "a question whose minute is saved along with a pause gets neither a yes nor
     wait(20s)
     expect send("", from: "router") == "ERROR 1 not-saved"
     expect is_paused(ask("tablet", "a.org")) and day_of("Maya").contains(" total=1/10 ")
+  })
+}
+
+// The server wrote these before it had gifts or pauses, with one minute of games for Maya on the
+// 9th.
+const old_data_0: [u8] = embed "../test/old_data/state.0"
+const old_data_1: [u8] = embed "../test/old_data/state.1"
+
+test "data from before there were gifts still opens, and takes one" {
+  with_server(data: [("data/state.0", old_data_0), ("data/state.1", old_data_1)], () => {
+    set_clock("10:00:00", day: 9)
+    expect send("GIVE 1 mellon Maya 5 games").starts_with("OK 1 paused=0 total=1/15 games=1/7 ")
+    start([])
+    expect day_of("Maya").starts_with("paused=0 total=1/15 games=1/7 ")
   })
 }
