@@ -1,0 +1,144 @@
+// A day of the parent's messages, from the ticket that added them, on the real main.
+import time
+import server/scenarios { kill, move_clock, start, udp_connect_to, write_bytes, write_file }
+import ./main
+
+with scenarios
+
+const example: [u8] = embed "../rules.example.json"
+const maya = "3c:22:fb:01:02:03"
+const mayas_other = "3c:22:fb:04:05:06"
+
+fn rules(mary_jos_limit: Str) -> Text {
+  mary_jo = `{"name": "Mary Jo", "devices": ["phone"], "bedtime": "02:00-07:00"` + mary_jos_limit
+  example.utf8_lossy().replace("    }\n  ],", "    },\n{mary_jo}}],")
+}
+
+// The cases happen exactly on the second, which the simulated clock can't be set to.
+data WholeSeconds {}
+
+WholeSeconds is Clock {
+  forward monotonic, monotonic_micros
+
+  fn now(self) -> Moment { Clock.now().round_down(1s) }
+}
+
+fn main_on_whole_seconds() -> u8 {
+  with Clock = WholeSeconds {} { main.main() }
+}
+
+fn send(time_of_day: Str, datagram: Str, day: Int = 11) -> Text {
+  udp_connect_to("home", 8090)
+  moment = time.parse("2027-01-{day}T{time_of_day}Z") else panic("that isn't a time")
+  move_clock(moment + 100ms - Clock.now())
+  reply = write_bytes("home", datagram, 5s).bytes().utf8_lossy()
+  reply.strip_suffix("\n") else panic("a reply is one line")
+}
+
+fn restart() {
+  kill()
+  start([])
+}
+
+test "a day of gifts, pauses and repeats" {
+  scenarios.run(
+    main_on_whole_seconds,
+    settings: [
+      "ROUTER_KEY=rk", "PARENT_KEY=pk", "--listen", "127.0.0.1:8090", "--rules", "rules.json",
+    ],
+    files: [("rules.json", rules(`, "daily_minutes": 0`))],
+    () => {
+      use_up_games_and_give_more()
+      repeat_the_gift()
+      pause_for_dinner()
+      repeat_a_pause_that_was_resumed()
+      give_just_before_bedtime()
+      give_just_before_midnight()
+      make_mistakes()
+    },
+  )
+}
+
+fn use_up_games_and_give_more() {
+  expect send("16:00:00", "ASK 0 rk {maya} roblox.com").starts_with("YES")
+  expect send("16:00:10", "STATUS 1 pk Maya") == "OK 1 paused=0 total=1/120 games=1/45 video=0/60"
+  for minute in 1..=44 {
+    expect send("16:{minute.zero_pad(2)}:00", "ASK 0 rk {maya} roblox.com").starts_with("YES")
+  }
+
+  expect send("16:45:00", "ASK 0 rk {maya} roblox.com").starts_with("NO 0 0 60 category-used-up ")
+  expect send("17:00:00", "GIVE 2 pk Maya 15 games")
+    == "OK 2 paused=0 total=45/135 games=45/60 video=0/60"
+  expect send("17:00:00", "ASK 3 rk {maya} roblox.com")
+    == "YES 3 900 60 category-left You have 15 minutes left for games today."
+}
+
+fn repeat_the_gift() {
+  restart()
+  expect send("17:09:59", "GIVE 2 pk Maya 15 games")
+    == "OK 2 paused=0 total=46/135 games=46/60 video=0/60"
+  expect send("17:10:00", "GIVE 2 pk Maya 15 games")
+    == "OK 2 paused=0 total=46/150 games=46/75 video=0/60"
+}
+
+fn pause_for_dinner() {
+  expect send("18:00:00", "PAUSE 4 pk Maya 30")
+    == "OK 4 paused=1800 total=46/150 games=46/75 video=0/60"
+  restart()
+  for device in [maya, mayas_other] {
+    for site in ["youtube.com", "pool.ntp.org", "steamcontent.com"] {
+      expect send("18:29:40", "ASK 5 rk {device} {site}")
+        == "NO 5 0 20 paused A parent has paused your internet until 18:30."
+    }
+
+    expect send("18:29:40", "ASK 5 rk {device} wikipedia.org")
+      .starts_with("YES 5 - 60 always-open ")
+  }
+
+  expect send("18:30:00", "ASK 6 rk {maya} youtube.com")
+    == "YES 6 3600 60 category-left You have 60 minutes left for video today."
+}
+
+fn repeat_a_pause_that_was_resumed() {
+  expect send("19:00:00", "PAUSE 7 pk Maya 60").starts_with("OK 7 paused=3600 ")
+  expect send("19:00:00", "RESUME 8 pk Maya").starts_with("OK 8 paused=0 ")
+  expect send("19:00:00", "PAUSE 7 pk Maya 60")
+    == "OK 7 paused=0 total=47/150 games=46/75 video=1/60"
+}
+
+fn give_just_before_bedtime() {
+  expect send("20:29:30", "GIVE 9 pk Maya 1440")
+    == "OK 9 paused=0 total=47/1440 games=46/75 video=1/60"
+  expect send("20:29:30", "ASK 10 rk {maya} example.com")
+    == "YES 10 30 30 until-bedtime This is open until bedtime, at 20:30."
+}
+
+fn give_just_before_midnight() {
+  expect send("23:50:00", "GIVE 11 pk Mary%20Jo 60")
+    == "OK 11 paused=0 total=0/60 games=0/- video=0/-"
+  expect send("23:50:00", "ASK 12 rk phone example.com")
+    == "YES 12 600 60 daily-left You have 10 minutes left today."
+  expect send("23:59:50", "ASK 13 rk phone pool.ntp.org")
+    == "YES 13 10 10 daily-left You have less than a minute left today."
+  expect send("00:00:00", "ASK 0 rk phone example.com", day: 12)
+    .starts_with("NO 0 0 60 daily-used-up ")
+  expect send("00:00:00", "STATUS 14 pk Maya", day: 12)
+    == "OK 14 paused=0 total=0/120 games=0/45 video=0/60"
+}
+
+fn make_mistakes() {
+  for (datagram, error) in [
+    ("PAUSE 15 pk Maya", "ERROR 15 malformed"),
+    ("GIVE 16 rk Nobody 0", "ERROR 16 wrong-key"),
+    ("ASK 0 pk {maya} example.com", "ERROR 0 wrong-key"),
+    ("GIVE 17 pk maya 0", "ERROR 17 unknown-child"),
+    ("GIVE 18 pk Maya 0 chess", "ERROR 18 bad-minutes"),
+    ("GIVE 19 pk Maya 5 downloads", "ERROR 19 unknown-category"),
+  ] {
+    expect send("00:01:00", datagram, day: 12) == error
+  }
+
+  write_file("rules.json", rules(""))
+  restart()
+  expect send("00:02:00", "GIVE 20 pk Mary%20Jo 5 games", day: 12) == "ERROR 20 no-limit"
+}
