@@ -1,6 +1,6 @@
 // Compares the real server's replies with a plain model of the rules, for two children in Berlin,
-// through midnight, the clock changes, restarts and a clock that's set back. The model shares no
-// code with the server.
+// through midnight, the clock changes, restarts, a clock that's set back and a parent's messages.
+// The model shares no code with the server.
 import random
 import server/scenarios { kill, move_clock, power_loss, start, udp_connect_to, write_bytes }
 import ./main
@@ -92,24 +92,81 @@ fn seconds_to_edge(hours: (Int, Int), now: Int) -> Int {
 
 data Minute { kid: Kid, count: Count, start: Int }
 
-// The model keeps every minute that was charged, in order.
-data Model { minutes: List<Minute> = [] }
+data Present { kid: Kid, count: Count, minutes: Int, at: Int }
+
+type Wish = status | give(minutes: Int, category: Count?) | pause(Int) | resume
+
+data Note { id: Int, kid: Kid, wish: Wish }
+
+// The model keeps every minute that was charged, and every message that was carried out, in order.
+data Model {
+  minutes: List<Minute> = [],
+  presents: List<Present> = [],
+  obeyed: List<(Note, Int)> = [],
+}
 
 fn Model.seconds_paid(self, kid: Kid, count: Count, now: Int) -> Int {
   latest = @minutes.last_where(it => it.kid == kid and it.count == count) else return 0
   if latest.start <= now < latest.start + 60 { latest.start + 60 - now } else { 0 }
 }
 
-fn Model.seconds_allowed(self, kid: Kid, count: Count, now: Int) -> Int? {
-  allowance = try match count {
+fn limit_of(kid: Kid, count: Count) -> Int? {
+  match count {
     :daily => kid.daily
     :games => kid.games
     :video => kid.video
   }
+}
 
-  used =
-    @minutes.count(it => it.kid == kid and it.count == count and day_of(it.start) == day_of(now))
-  (allowance - used) * 60 + @seconds_paid(kid, count, now)
+fn Model.used(self, kid: Kid, count: Count, now: Int) -> Int {
+  @minutes.count(it => it.kid == kid and it.count == count and day_of(it.start) == day_of(now))
+}
+
+fn Model.raised_limit(self, kid: Kid, count: Count, now: Int) -> Int? {
+  todays =
+    @presents.filter(it => it.kid == kid and it.count == count and day_of(it.at) == day_of(now))
+  min(1440, (try limit_of(kid, count)) + todays.sum(it => it.minutes))
+}
+
+fn Model.seconds_allowed(self, kid: Kid, count: Count, now: Int) -> Int? {
+  spent = @used(kid, count, now) * 60 - @seconds_paid(kid, count, now)
+  plain = (try limit_of(kid, count)) * 60 - spent
+  raised = (try @raised_limit(kid, count, now)) * 60 - spent
+  to_midnight = seconds_until(now, then => day_of(then) != day_of(now))
+  if raised <= to_midnight { raised } else { max(plain, to_midnight) }
+}
+
+fn Model.seconds_paused(self, kid: Kid, now: Int) -> Int {
+  var until = now
+  for (note, at) in @obeyed {
+    if note.kid != kid { continue }
+    if note.wish is :pause(minutes) { until = at + minutes * 60 }
+    if note.wish is :resume { until = now }
+  }
+
+  max(until - now, 0)
+}
+
+// Returns the whole reply to a parent.
+fn Model.tell(edit self, note: Note, now: Int) -> Text {
+  kid = note.kid
+  if not @obeyed.any(((earlier, at)) => earlier == note and now < at + 600) {
+    if note.wish is :give(minutes, category) {
+      counts =
+        Count.all.filter(it => (it is :daily or category == it) and limit_of(kid, it) is not none)
+      if counts.is_empty() { return "ERROR {note.id} no-limit\n" }
+      for count in counts { @presents.push(Present { kid, count, minutes, at: now }) }
+    }
+
+    @obeyed.push((note, now))
+  }
+
+  [total, games, video] = Count.all.map(count => {
+    allowed = @raised_limit(kid, count, now).map(it => "{it}") else "-"
+    "{@used(kid, count, now)}/{allowed}"
+  })[..] else panic("there are three counts")
+
+  "OK {note.id} paused={@seconds_paused(kid, now)} total={total} games={games} video={video}\n"
 }
 
 // The questions are asked part of the way into a second, which the reply rounds away.
@@ -124,6 +181,8 @@ fn Model.ask(edit self, gadget: Gadget, visit: Visit, now: Int) -> Text {
   if visit is :homework { return "YES 1 - 60 always-open " }
   if gadget is :laptop { return "YES 1 - 60 unrestricted " }
   kid = gadget.kid else return "NO 1 0 60 unknown-device "
+  paused = @seconds_paused(kid, now)
+  if paused > 0 { return "NO 1 0 {min(paused, 60)} paused " }
   to_bedtime_edge = seconds_to_edge(kid.bedtime, now)
   if visit is :download {
     if not is_in(night, now) { return no("night-only", seconds_to_edge(night, now)) }
@@ -158,10 +217,34 @@ fn Model.ask(edit self, gadget: Gadget, visit: Visit, now: Int) -> Text {
   yes(code, left, paid)
 }
 
-fn ask_server(gadget: Gadget, visit: Visit, now: Int) -> Text {
+fn send(datagram: Str, now: Int) -> Text {
   udp_connect_to("router", 8090)
   move_clock(Moment.from_seconds(now) + 100ms - Clock.now())
-  write_bytes("router", "ASK 1 sesame {gadget.name} {visit.site}", 5s).bytes().utf8_lossy()
+  write_bytes("router", datagram, 5s).bytes().utf8_lossy()
+}
+
+fn Note.datagram(self) -> Text {
+  start = "{@id} mellon {if @kid is :ida { "Ida" } else { "Sam" }}"
+  match @wish {
+    :status => "STATUS {start}"
+    :give(minutes, category) => "GIVE {start} {minutes} {category?.name else ""}"
+    :pause(minutes) => "PAUSE {start} {minutes}"
+    :resume => "RESUME {start}"
+  }
+}
+
+// A pause and a repeat are timed to the microsecond, so the server is always shown the same point
+// in a second.
+data TenthPast {}
+
+TenthPast is Clock {
+  forward monotonic, monotonic_micros
+
+  fn now(self) -> Moment { Clock.now().round_down(1s) + 100ms }
+}
+
+fn main_at_a_tenth_past() -> u8 {
+  with Clock = TenthPast {} { main.main() }
 }
 
 // Whether some rule's hours, or the day, or summer time, begins or ends then.
@@ -180,12 +263,28 @@ fn next_time(edit rng: random.Rng, now: Int) -> Int {
   }
 }
 
+// There are so few different messages that many are repeats.
+fn next_note(edit rng: random.Rng) -> Note {
+  categories: List<Count?> = [none, :games, :video]
+  wish: Wish = match rng.below(8) {
+    0 => :status
+    1 | 2 => :pause(pick(edit rng, [1, 2, 1440]))
+    3 | 4 => :resume
+    else => :give(pick(edit rng, [1, 1, 1, 2, 1440]), categories[rng.below(3)])
+  }
+
+  Note { id: rng.below(2), kid: Kid.all[rng.below(2)], wish }
+}
+
 // Asks random questions from the evening before a clock change, and returns the replies' codes.
-fn compare(seed: u64, clock_change: Int, questions: Int) -> Set<Text> {
+fn compare(seed: u64, clock_change: Int, questions: Int, has_parent: Bool = false) -> Set<Text> {
   var rng = random.new(seed), model = Model {}, now = clock_change - 5 * 3600, codes = Set<Text>()
   scenarios.run(
-    main.main,
-    settings: ["ROUTER_KEY=sesame", "--listen", "127.0.0.1:8090", "--rules", "rules.json"],
+    () => if has_parent { main_at_a_tenth_past() } else { main.main() },
+    settings: [
+      "ROUTER_KEY=sesame", "PARENT_KEY=mellon", "--listen", "127.0.0.1:8090", "--rules",
+      "rules.json",
+    ],
     files: [("rules.json", rules)],
     () => for _ in 0..questions {
       if rng.below(25) == 0 {
@@ -194,10 +293,15 @@ fn compare(seed: u64, clock_change: Int, questions: Int) -> Set<Text> {
       }
 
       now = next_time(edit rng, now)
+      if has_parent and rng.below(5) == 0 {
+        note = next_note(edit rng)
+        expect send(note.datagram(), now) == model.tell(note, now)
+      }
+
       gadget = Gadget.all[pick(edit rng, [0, 0, 0, 1, 1, 2, 2, 2, 2, 3, 4])]
       visit = Visit.all[rng.below(Visit.all.size)]
       expected = model.ask(gadget, visit, now)
-      expect ask_server(gadget, visit, now).starts_with(expected)
+      expect send("ASK 1 sesame {gadget.name} {visit.site}", now).starts_with(expected)
       codes.add(expected.words().get(4) else panic("a reply has a code"))
     },
   )
@@ -210,4 +314,15 @@ test "the server agrees with a plain model" (seed: u64, is_spring: Bool) {
 
 test "a long comparison meets all eleven codes" {
   expect compare(1, each(spring, autumn), 600).size == 11
+}
+
+test "with a parent's messages, the server still agrees with the model" (
+  seed: u64,
+  is_spring: Bool,
+) {
+  _ = compare(seed, if is_spring { spring } else { autumn }, 120, has_parent: true)
+}
+
+test "a long comparison with a parent meets the twelfth code too" {
+  expect compare(1, each(spring, autumn), 1500, has_parent: true).size == 12
 }
