@@ -157,6 +157,11 @@ fn answer_child(home: Zone, child: Child, activity: Activity) -> Verdict {
     }
   }
 
+  // A pause that was saved during the wait is seen.
+  claim after saved_state.Database<State>.change<Decided> returned _ {
+    saved_state.Database<State>.state called
+  }
+
   // A charge first waits for the saves before it, and no other change can save something else.
   claim before charge(_, _, _, _) { wait_for_earlier_saves returned _ }
   claim saved_state.Database.change.calls.size <= 2
@@ -237,6 +242,10 @@ fn charge(edit state: State, home: Zone, child: Child, activity: Activity) -> De
   }
 
   claim result.was_charged or identical(state, old state)
+
+  // The router's key can't give time, end a pause or have a parent's message forgotten.
+  claim state.usage(child.name, then.date).has_same_gifts((old state).usage(child.name, then.date))
+  claim identical(state.receipts, old state.receipts)
   claim state.differs_only_at(old state, child.name, then.date)
 
   at = Clock.now()

@@ -13,6 +13,7 @@ import server/config
 import server/saved_state
 import ./answering
 import ./household { Household }
+import ./messages
 import ./parenting
 import ./protocol { KeyHash, max_datagram_size }
 import ./rules_file
@@ -21,6 +22,12 @@ import ./state { State, database }
 // The saved minutes change only through `charge` and `carry_out`, whose claims say how.
 claim never uses saved_state.Database.change except [answering.answer_child, parenting.save]
 claim never uses State.record except [answering.charge, parenting.carry_out]
+
+// Only `parenting.reply_to`, which checks the parent's key, leads to these.
+claim never uses State.pause except [parenting.carry_out]
+claim never uses State.resume except [parenting.carry_out]
+claim never uses parenting.carry_out except [parenting.reply_to]
+claim never uses messages.day_line except [parenting.reply_to]
 
 // Nothing is sent but the replies.
 claim never uses Udp except [net.listen_udp, Udp.receive, respond]
@@ -35,7 +42,7 @@ const spare_tasks = 256
 data Options is cli.Cli {
   listen: net.Address,  // where the router sends its questions
   rules: cli.File,      // the household's rules, in JSON
-  data: cli.File?,      // the folder that keeps the minutes used (data by default)
+  data: cli.File?,      // the folder that keeps minutes and pauses (data by default)
 }
 
 data KeyHashes { router: KeyHash, parent: KeyHash? }

@@ -25,12 +25,30 @@ pub type Order = give(Gift) | pause(Minutes) | resume
 
 // Returns none for a datagram that isn't meant as a parent's message.
 pub fn heading_of(datagram: [u8]) -> (Verb, Id)? {
+  spec words = datagram.word_list()
+  claim if result is some((verb, tag)) {
+    words.size >= 2 and words[0] == verb.word.bytes and words[1] == tag.bytes
+  }
+
   [first, id, ..] = datagram.words().list()[..] else return none
   (try Verb.all.first_where(verb => first == verb.word), try Id.of(try id.utf8()))
 }
 
 pub fn parse(verb: Verb, datagram: [u8], key_hash: KeyHash?, household: Household) -> Message
     fails Problem {
+  spec sent = datagram.word_list()
+  claim if not (verb.min_words <= sent.size <= verb.max_words) {
+    fails :malformed
+  } else if key_hash != some(sha256.sha256(sent[2])) {
+    fails :wrong_key
+  } else if succeeds {
+    result.verb == verb
+      and sent[3] == as_word(result.child.name).bytes
+      and any listed in household.children { identical(listed, result.child) }
+  } else {
+    fails :unknown_child
+  }
+
   words = datagram.words().list()
   if not (verb.min_words <= words.size <= verb.max_words) { fail :malformed }
   if not sha256.constant_time_eq(sha256.sha256(words[2]), key_hash else fail :wrong_key) {

@@ -1,10 +1,13 @@
 // Takes a datagram from a parent, and works out the reply.
+import sha256
 import zone { Zone }
 import server/rules
+import server/saved_state
 import server/slots
 import ./hours { WallClock }
 import ./household { Child, Household }
 import ./messages { Message, Order }
+import ./pause { Pause }
 import ./protocol { Id, KeyHash, Problem }
 import ./receipts
 import ./state { State, database }
@@ -18,6 +21,28 @@ data DiskIsBehind {}
 
 // Returns none if the datagram isn't a parent's message. `key_hash` is none if there's no key.
 pub fn reply_to(household: Household, key_hash: KeyHash?, datagram: [u8]) -> Text? {
+  // Whoever lacks the key changes nothing, and learns only that their guess is wrong.
+  spec words = datagram.word_list()
+  claim if words.size < 3 or key_hash != some(sha256.sha256(words[2])) {
+    obey never called
+      and show_day never called
+      and (result is none or any messages.heading_of(_) returned some((_, tag)) {
+        result == some("ERROR {tag} wrong-key\n") or result == some("ERROR {tag} malformed\n")
+      })
+  }
+
+  // What's obeyed is this datagram's message, and only then is that child's day shown.
+  claim before obey(its_household, message) {
+    identical(its_household, household)
+      and any messages.parse(_, its_datagram, its_hash, _) returned parsed {
+        its_datagram == datagram and its_hash == key_hash and identical(parsed, message)
+      }
+  }
+
+  claim before show_day(_, _, child) {
+    any obey(_, message) returned _ { identical(message.child, child) }
+  }
+
   (verb, id) = try messages.heading_of(datagram)
   message = messages.parse(verb, datagram, key_hash, household) catch problem {
     return protocol.error_line(id, problem)
@@ -29,6 +54,18 @@ pub fn reply_to(household: Household, key_hash: KeyHash?, datagram: [u8]) -> Tex
 
 // Returns once any change is on disk.
 fn obey(household: Household, message: Message) fails Problem {
+  // Unless the message is a repeat or asks for no change, its order has been saved.
+  claim if succeeds {
+    receipts.is_recent returned true or Message.order returned none or save returned _
+  }
+
+  claim before save(_, its_message, its_order, _) {
+    identical(its_message, message) and Message.order returned some(its_order)
+  }
+
+  // Only not-saved may have changed anything.
+  claim succeeds or fails :not_saved or save never called
+
   earlier = database.state().receipts.time_of(message.fingerprint)
   if earlier is some(then) and receipts.is_recent(then, Clock.now()) { return }
 
@@ -40,8 +77,21 @@ fn obey(household: Household, message: Message) fails Problem {
 }
 
 fn save(home: Zone, message: Message, order: Order, earlier: Moment?) {
+  claim if succeeds { saved_state.Database.change returned _ }
+  claim before carry_out(_, its_home, its_message, its_order, its_earlier, _) {
+    identical(its_home, home)
+      and identical(its_message, message)
+      and its_order == order
+      and its_earlier == earlier
+  }
+
   slots.try_run(waiting_orders, "parents", () => {
     database.change(rules.no_caller(), (state, _) => {
+      // What the store saves is what `carry_out` left.
+      claim any carry_out(left, _, _, _, _, now) returned _ {
+        identical(left, state) and Clock.now returned now
+      }
+
       carry_out(edit state, home, message, order, earlier, Clock.now())
     })
   }) else fail DiskIsBehind {}
@@ -57,6 +107,28 @@ fn carry_out(
   earlier: Moment?,
   now: Moment,
 ) {
+  spec who = message.child.name
+  spec today = WallClock.at(home, now).date
+  spec receipt = (old state).receipts.time_of(message.fingerprint)
+  spec is_repeat =
+    receipt is some(then) and (now.micros() < then.micros() + 600_000_000 or receipt != earlier)
+
+  // A repeat changes nothing. Anything else is remembered, and done to that child alone.
+  claim if is_repeat {
+    identical(state, old state)
+  } else {
+    state.receipts.time_of(message.fingerprint) == some(now) and match order {
+      :give(gift) => state.usage(who, today).is_raised_from((old state).usage(who, today), gift)
+        and state.differs_only_at(old state, who, today)
+      :pause(minutes) =>
+        state.has_only_new_pause(old state, who, Pause { until: now + 1m * minutes })
+      :resume => state.has_only_new_pause(old state, who, none)
+    }
+  }
+
+  // No message makes the server forget another that could still be repeated.
+  claim state.receipts.remembers_recent(old state.receipts, now)
+
   if state.receipts.time_of(message.fingerprint) is some(then)
       and (receipts.is_recent(then, now) or earlier != some(then)) {
     return

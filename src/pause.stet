@@ -2,7 +2,7 @@
 // start of that second as a minute does, so its times are worked out here and not in `policy`.
 import zone { Zone }
 import ./hours { WallClock }
-import ./verdict { Verdict, max_reuse }
+import ./verdict { Verdict, allows, max_reuse }
 
 pub data Pause { until: Moment }
 
@@ -13,7 +13,7 @@ pub fn Pause.seconds_left(self, now: Moment) -> Int { (@until - now).round_up(1s
 pub fn Pause.refusal(self, home: Zone, now: Moment) -> Verdict {
   require now < @until
 
-  claim result.reason is :paused(_) and result.time_left == some(0)
+  claim result.reason is :paused(_) and not allows(result.reason) and result.time_left == some(0)
   claim result.reuse == min(60, (@until.micros() - now.micros()) / 1_000_000)
 
   shown_end = WallClock.at(home, @until.round_up(1m)).second

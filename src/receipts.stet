@@ -32,8 +32,24 @@ pub fn is_recent(carried_out: Moment, now: Moment) -> Bool { now - carried_out <
 
 pub fn Receipts.time_of(self, fingerprint: Fingerprint) -> Moment? { @rows.get(fingerprint)?.at }
 
+pub spec fn Receipts.remembers_recent(self, was: Receipts, now: Moment) -> Bool {
+  every fingerprint: Fingerprint {
+    if was.rows.row(fingerprint) is some(receipt)
+        and now.micros() < receipt.at.micros() + 600_000_000 {
+      @rows.row(fingerprint) == some(receipt)
+    }
+  }
+}
+
 pub fn Receipts.add(edit self, fingerprint: Fingerprint, now: Moment) {
+  claim @time_of(fingerprint) == some(now)
+  claim if not ((old self).time_of(fingerprint) is some(then) and is_recent(then, now)) {
+    @remembers_recent(old self, now)
+  }
+
   for oldest in @rows.all_by(it => it.at).limit(max_cleared).keys() {
+    invariant @remembers_recent(old self, now)
+
     if @time_of(oldest) is some(at) and now - at > kept_for { @rows.remove(oldest) }
   }
 

@@ -80,8 +80,17 @@ pub fn State.usage(self, child: Str, date: time.Date) -> Usage {
   @days.get((child, eve))?.next_day() else Usage {}
 }
 
+// Whether no other day, no other child and no pause has changed.
 pub spec fn State.differs_only_at(self, was: State, child: Str, date: time.Date) -> Bool {
-  identical(self, was) or @days.differs_only_at(was.days, (child, date))
+  identical(self, was)
+    or (@days.differs_only_at(was.days, (child, date)) and identical(@pauses, was.pauses))
+}
+
+// Whether the child's pause is now this one, and no other pause and no day has changed.
+pub spec fn State.has_only_new_pause(self, was: State, child: Str, pause: Pause?) -> Bool {
+  @pauses.row(child) == pause
+    and @pauses.differs_only_at(was.pauses, child)
+    and identical(@days, was.days)
 }
 
 pub fn State.record(edit self, child: Str, date: time.Date, take usage: Usage) {
@@ -90,6 +99,9 @@ pub fn State.record(edit self, child: Str, date: time.Date, take usage: Usage) {
 
 // Returns none if the child has no pause, or it's over by `now`.
 pub fn State.pause_at(self, child: Str, now: Moment) -> Pause? {
+  claim result
+    == if @pauses.row(child) is some(saved) and now < saved.until { some(saved) } else { none }
+
   pause = try @pauses.get(child)
   if now < pause.until { pause } else { none }
 }

@@ -34,6 +34,11 @@ pub fn Usage.after_request(self, category: Text?, now: UnixSeconds) -> Usage {
   usage
 }
 
+pub spec fn Usage.has_same_gifts(self, was: Usage) -> Bool {
+  @total.given == was.total.given
+    and every name: Text { @meter_for(name).given == was.meter_for(name).given }
+}
+
 pub spec fn Usage.is_raised_from(self, was: Usage, gift: Gift) -> Bool {
   @total == (if gift.raises_total { was.total.after_gift(gift.minutes) } else { was.total })
     and every name: Text {
