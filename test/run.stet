@@ -1,15 +1,21 @@
 // Tries the built server on real sockets and a real disk: a large rules file, the longest question,
-// a steady load, a kill and a clean stop. PROGRAM and PORT are set by the test runner.
+// a steady load, a parent's longest message, a kill and a clean stop. PROGRAM and PORT are set by
+// the test runner.
 import exec
 import io
 import json
 import net
 import settings
+import system
 import tasks
 import time
 
 const site_count = 200_000
 const burst_size = 100
+const longest_parent_key: Text = "k".repeat(256)
+
+// This names a child and a category, and is three times as long in a message.
+const longest_name: Text = "%".repeat(64)
 
 // The server reads the real clock, so this picks the zone in which it's now about noon.
 fn noon_zone() -> Text {
@@ -19,14 +25,18 @@ fn noon_zone() -> Text {
 
 fn rules(device: Str) -> Text {
   games = json.encode(List.filled_by(site_count, i => "game-{i}.example"))
+  others = List.filled_by(1000, i => "\{\"name\": \"other {i}\", \"sites\": []}").join(", ")
   """
     \{
       "time_zone": "{noon_zone()}",
       "always_open": ["school.example"],
-      "categories": [\{"name": "games", "sites": {games}}],
+      "categories": [\{"name": "games", "sites": {games}}, \{"name": "{longest_name}", "sites": []}, {others}],
       "children": [\{
         "name": "Maya", "devices": ["tablet", "{device}"], "bedtime": "20:00-07:00",
         "category_minutes": \{"games": 10}
+      }, \{
+        "name": "{longest_name}", "devices": [], "bedtime": "20:00-07:00",
+        "category_minutes": \{"{longest_name}": 0}
       }]
     }
     """
@@ -49,7 +59,7 @@ fn launch(port: net.Port, parent_key: Setting) -> exec.Child {
 }
 
 fn start_server(port: net.Port) -> exec.Child {
-  server = launch(port, "mellon")
+  server = launch(port, system.any_setting(longest_parent_key))
   if Exec.stream(server, :output)?.next() is none { panic("the server didn't start") }
   server
 }
@@ -58,12 +68,26 @@ fn send(router: net.Socket, id: Str, device: Str, site: Str) {
   if Udp.write(router, "ASK {id} sesame {device} {site}\n") is not :sent { panic("couldn't send") }
 }
 
-// Returns the next reply's id and its seconds left. It has to be a yes.
-fn receive_yes(router: net.Socket) -> (Text, Int) {
+fn receive(socket: net.Socket) -> Text {
   var bytes = List<u8>()
   :ok(_, _) =
-    tasks.limit_waits(20s, () => Udp.receive(router, edit bytes, 1024)) else panic("no reply")
-  reply = bytes.utf8_lossy()
+    tasks.limit_waits(20s, () => Udp.receive(socket, edit bytes, 1024)) else panic("no reply")
+  bytes.utf8_lossy()
+}
+
+// However often this is sent, it's one gift.
+fn give_longest_gift(parent: net.Socket) {
+  (id, name) = ("9".repeat(32), "%25".repeat(64))
+  message = "GIVE {id} {longest_parent_key} {name} 1000 {name}\n"
+  if Udp.write(parent, message) is not :sent { panic("couldn't send") }
+  reply = receive(parent)
+  start = "OK {id} paused=0 total=0/- games=0/- {name}=0/1000 other%200=0/- "
+  if not (reply.starts_with(start) and reply.ends_with(" more\n")) { panic("not the day: {reply}") }
+}
+
+// Returns the next reply's id and its seconds left. It has to be a yes.
+fn receive_yes(router: net.Socket) -> (Text, Int) {
+  reply = receive(router)
   ["YES", id, left, ..] = reply.words().list()[..] else panic("not a yes: {reply}")
   (id, left.to_int() else panic("no time left: {reply}"))
 }
@@ -89,8 +113,10 @@ fn main() {
   }
 
   Console.line("{200 * burst_size} questions took {Clock.monotonic() - started}")
+  give_longest_gift(router)
   _ = exec.stop(server, :kill, 10s)
   restarted = start_server(port)
+  give_longest_gift(router)
 
   // However many questions there were, they cost no more than the time that they took. If the
   // restart had lost the first minute, all 600 seconds would be left.
