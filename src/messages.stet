@@ -66,6 +66,13 @@ pub fn parse(verb: Verb, datagram: [u8], key_hash: KeyHash?, household: Househol
 
 // Returns none if the message changes nothing.
 pub fn Message.order(self, categories: [Text]) -> Order? fails Problem {
+  claim match @verb {
+    :status => succeeds and result is none
+    :give => if succeeds { result is some(:give(_)) }
+    :pause => if succeeds { result is some(:pause(_)) }
+    :resume => succeeds and result is some(:resume)
+  }
+
   match @verb {
     :status => none
     :give => :give(@gift(categories))
