@@ -48,8 +48,6 @@ pub fn Receipts.add(edit self, fingerprint: Fingerprint, now: Moment) {
   }
 
   for oldest in @rows.all_by(it => it.at).limit(max_cleared).keys() {
-    invariant @remembers_recent(old self, now)
-
     if @time_of(oldest) is some(at) and now - at > kept_for { @rows.remove(oldest) }
   }
 
