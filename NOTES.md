@@ -1,13 +1,9 @@
 # Notes
 
 ## Open questions
-The owner has settled the first eleven, which are now the last section. These came with the parent's messages.
+The owner has settled the first sixteen, which are now the last section. This one came with weekends.
 
-- **Is an empty `PARENT_KEY` unset?** It's taken to be a key that isn't one word, so the server refuses to start. Otherwise a slip in a script would lock the parent out unnoticed.
-- **Does a gift raise a limit that's added later that day?** It doesn't. It raises the limits that the child has when it's given, and stays on top of those if their minutes change.
-- **Does a repeat get `OK` if the rules have changed, so that it would now be `unknown-category` or `no-limit`?** It does, since an error would say that nothing was given. If the child is gone, it gets `unknown-child`.
-- **What if a pause is saved while a question's new minute is being saved?** A yes would break rule 10, and a no would break rule 3, so that question gets `ERROR not-saved` and its minute stays charged. The router asks again, and gets `paused`.
-- **Does a gifted minute that's running at midnight lapse?** No reply from before midnight reaches past it. But that minute has been charged, so as with any other, a question after midnight gets the rest of it.
+- **Should `seconds-left` stop at midnight when tomorrow's limit is lower?** It doesn't, since answers are worked out as before, from that day's numbers. So late on Sunday, a child whose bedtime is after midnight may be told of more time than Monday will give. They can't use it: the router has to ask again when the running minute ends, and then gets Monday's answer. A yes for background chatter, which is free, may be reused for up to 59 seconds of the new day.
 
 ## Rules that must always hold
 1. A site on the always-open list is never blocked.
@@ -20,6 +16,8 @@ The owner has settled the first eleven, which are now the last section. These ca
 8. Only the parent's key can give time, pause, resume or show a child's day.
 9. A gift counts once, for that child and that day, however often it's repeated within ten minutes.
 10. From a pause's `OK` until it ends, that child gets no yes and no charge, while always-open sites stay open.
+11. Weekend minutes are for that child's Saturdays and Sundays alone, and each of the two days has them afresh.
+12. Whatever a weekend leaves out is limited as on any other day.
 
 ## Other rules that a user would notice
 - A site in no category counts toward the daily total only.
@@ -41,6 +39,8 @@ The owner has settled the first eleven, which are now the last section. These ca
 - `STATUS`, a repeat of a message that's already saved, and every error but `not-saved` are answered from what's saved, without waiting for the disk. Up to 1,024 other messages from parents can wait for it, and the next gets `ERROR not-saved`.
 - The 1,024 bytes of an `OK` include its newline.
 - A pause ends at a moment on the server's clock, so setting that clock back lengthens it.
+- A `null` for `weekend`, or for its `daily_minutes`, is the same as leaving it out. So a weekend can raise a limit to 1440, but can't remove it.
+- A gift goes by the limits of the day on which it's made, even if it arrived just before midnight.
 
 ## Settled by the owner
 - Big downloads may run during bedtime. A `night_only` category is open in its own hours, and costs no minutes. An answer given before bedtime still can't be reused into it.
@@ -54,3 +54,8 @@ The owner has settled the first eleven, which are now the last section. These ca
 - `seconds-left` doesn't count tomorrow's allowance.
 - Bedtime follows the clock when the clocks go back, so one that begins at 01:30 in London lifts for half an hour on that night.
 - A site that's both background and in a category is background, so it's never charged.
+- An empty `PARENT_KEY` is a key that isn't one word, so the server refuses to start.
+- A gift raises the limits that the child has when it's given, and stays on top of those if their minutes change. It doesn't raise a limit that's added later that day.
+- A repeat gets `OK` even if the rules have changed so that it would now be `unknown-category` or `no-limit`. If the child is gone, it gets `unknown-child`.
+- If a pause is saved while a question's new minute is being saved, that question gets `ERROR not-saved`, and its minute stays charged. A yes would break rule 10, and a no rule 3.
+- No reply from before midnight stretches a gift past it. But a gifted minute that's running then has been charged, so a question after midnight gets the rest of it.
