@@ -204,9 +204,10 @@ fn decide_if_free(state: State, home: Zone, child: Child, activity: Activity) ->
   claim any Clock.now() returned at {
     clock = WallClock.at(home, at)
     usage = state.usage(child.name, clock.date)
-    due = policy.decide(child.limits, activity, usage, clock)
+    limits = child.limits_on(clock.date)
+    due = policy.decide(limits, activity, usage, clock)
     as_real_use = Activity { category: activity.category, is_background: false }
-    is_free = policy.decide(child.limits, as_real_use, usage, clock).usage == usage
+    is_free = policy.decide(limits, as_real_use, usage, clock).usage == usage
     if state.pause_at(child.name, at) is some(pause) {
       result == some(pause.refusal(home, at))
     } else if is_free {
@@ -221,10 +222,11 @@ fn decide_if_free(state: State, home: Zone, child: Child, activity: Activity) ->
 
   clock = WallClock.at(home, at)
   usage = state.usage(child.name, clock.date)
+  limits = child.limits_on(clock.date)
   real_use = Activity { ..activity, is_background: false }
-  if policy.decide(child.limits, real_use, usage, clock).usage != usage { return none }
+  if policy.decide(limits, real_use, usage, clock).usage != usage { return none }
 
-  policy.decide(child.limits, activity, usage, clock).verdict.as_sent(at, at)
+  policy.decide(limits, activity, usage, clock).verdict.as_sent(at, at)
 }
 
 // This decides afresh, since another of the child's devices may have started the minute meanwhile.
@@ -234,7 +236,8 @@ fn charge(edit state: State, home: Zone, child: Child, activity: Activity) -> De
 
   // The verdict and the usage that's saved are one decision's, for this child and this day.
   spec then = WallClock.at(home, result.at)
-  spec due = policy.decide(child.limits, activity, (old state).usage(child.name, then.date), then)
+  spec limits = child.limits_on(then.date)
+  spec due = policy.decide(limits, activity, (old state).usage(child.name, then.date), then)
   claim if (old state).pause_at(child.name, result.at) is some(pause) {
     result.verdict == pause.refusal(home, result.at) and identical(state, old state)
   } else {
@@ -255,7 +258,7 @@ fn charge(edit state: State, home: Zone, child: Child, activity: Activity) -> De
 
   clock = WallClock.at(home, at)
   usage = state.usage(child.name, clock.date)
-  decision = policy.decide(child.limits, activity, usage, clock)
+  decision = policy.decide(child.limits_on(clock.date), activity, usage, clock)
   was_charged = decision.usage != usage
   if was_charged { state.record(child.name, clock.date, decision.usage) }
   Decided { verdict: decision.verdict, at, was_charged }

@@ -1,4 +1,5 @@
 // The household's rules, and the devices that they're for.
+import time
 import zone
 import ./directory { Directory }
 import ./policy { Limits }
@@ -18,7 +19,15 @@ test "a device may be named by its address or its host name" {
   expect Device.read(name) is some(device) and Text(device) == name.lower_ascii()
 }
 
-pub data Child { name: Text, limits: Limits }
+// `weekend` is complete: it has the usual limits wherever the rules' weekend leaves one out.
+pub data Child { name: Text, usual: Limits, weekend: Limits }
+
+const saturday = 6  // Weekdays count from 1 for Monday.
+
+// `date` is the household's.
+pub fn Child.limits_on(self, date: time.Date) -> read Limits {
+  if date.weekday() >= saturday { @weekend } else { @usual }
+}
 
 pub type Owner = child(Child) | unrestricted
 

@@ -1,7 +1,9 @@
 // The datagrams that a parent and the server exchange. README.md describes them.
 import sha256
+import time
 import ./household { Child, Household }
 import ./meter { Allowance, Meter }
+import ./policy { Limits }
 import ./protocol { Id, KeyHash, Problem, max_datagram_size }
 import ./receipts { Fingerprint }
 import ./usage { Gift, Usage }
@@ -65,7 +67,7 @@ pub fn parse(verb: Verb, datagram: [u8], key_hash: KeyHash?, household: Househol
 }
 
 // Returns none if the message changes nothing.
-pub fn Message.order(self, categories: [Text]) -> Order? fails Problem {
+pub fn Message.order(self, categories: [Text], today: time.Date) -> Order? fails Problem {
   claim match @verb {
     :status => succeeds and result is none
     :give => if succeeds { result is some(:give(_)) }
@@ -75,7 +77,7 @@ pub fn Message.order(self, categories: [Text]) -> Order? fails Problem {
 
   match @verb {
     :status => none
-    :give => :give(@gift(categories))
+    :give => :give(@gift(categories, @child.limits_on(today)))
     :pause => :pause(@minutes())
     :resume => :resume
   }
@@ -85,9 +87,8 @@ fn Message.minutes(self) -> Minutes fails Problem {
   Minutes.of(@details[0].to_u64() else fail :bad_minutes) else fail :bad_minutes
 }
 
-fn Message.gift(self, categories: [Text]) -> Gift fails Problem {
+fn Message.gift(self, categories: [Text], limits: Limits) -> Gift fails Problem {
   minutes = @minutes()
-  limits = @child.limits
   var category: Text? = none
   if @details.get(1) is some(word) {
     name = categories.first_where(it => word == as_word(it)) else fail :unknown_category
@@ -103,15 +104,15 @@ fn as_word(name: Str) -> Text { name.replace("%", "%25").replace(" ", "%20") }
 
 pub fn day_line(
   id: Id,
-  child: Child,
+  limits: Limits,
   categories: [Text],
   usage: Usage,
   seconds_paused: Int,
 ) -> Text {
-  var line = "OK {id} paused={seconds_paused}{tally("total", usage.total, child.limits.daily)}"
+  var line = "OK {id} paused={seconds_paused}{tally("total", usage.total, limits.daily)}"
   var size_if_cut = line.size
   for name in categories {
-    line.add(tally(name, usage.meter_for(name), child.limits.categories.get(name)))
+    line.add(tally(name, usage.meter_for(name), limits.categories.get(name)))
     if line.size + "\n".size > max_datagram_size { return "{line[..size_if_cut]} more\n" }
     if line.size + " more\n".size <= max_datagram_size { size_if_cut = line.size }
   }

@@ -1,11 +1,10 @@
 import ./hours { Hours }
-import ./policy { Limits }
 
 expect as_word("Mary Jo 100%20") == "Mary%20Jo%20100%2520"
 
 fn line_for(categories: [Text]) -> Text {
   limits = Limits { bedtime: Hours { from: 0, until: 60 }, daily: none, categories: Map() }
-  day_line("1", Child { name: "Maya", limits }, categories, Usage {}, seconds_paused: 0)
+  day_line("1", limits, categories, Usage {}, seconds_paused: 0)
 }
 
 // The sizes here bring the line to each length around the limit, with and without `more`.

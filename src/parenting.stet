@@ -69,7 +69,8 @@ fn obey(household: Household, message: Message) fails Problem {
   earlier = database.state().receipts.time_of(message.fingerprint)
   if earlier is some(then) and receipts.is_recent(then, Clock.now()) { return }
 
-  order = message.order(household.timed_categories) else return
+  today = WallClock.at(household.home, Clock.now()).date
+  order = message.order(household.timed_categories, today) else return
   save(household.home, message, order, earlier) catch e {
     Log.line("couldn't save a parent's change: {e}")
     fail :not_saved
@@ -149,7 +150,8 @@ fn carry_out(
 fn show_day(id: Id, household: Household, child: Child) -> Text {
   saved = database.state()
   now = Clock.now()
-  usage = saved.usage(child.name, WallClock.at(household.home, now).date)
+  today = WallClock.at(household.home, now).date
+  usage = saved.usage(child.name, today)
   seconds_paused = saved.pause_at(child.name, now)?.seconds_left(now) else 0
-  messages.day_line(id, child, household.timed_categories, usage, seconds_paused)
+  messages.day_line(id, child.limits_on(today), household.timed_categories, usage, seconds_paused)
 }

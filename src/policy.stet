@@ -6,7 +6,7 @@ import ./meter { Allowance, Meter }
 import ./usage { Usage }
 import ./verdict { Reason, Verdict, allows, max_reuse }
 
-// What the parent allows one child.
+// What the parent allows one child on one day.
 pub data Limits { bedtime: Hours, daily: Allowance?, categories: Map<Text, Allowance> }
 
 // `usage` is the child's usage with this request in it.

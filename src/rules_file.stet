@@ -32,6 +32,12 @@ data ChildEntry {
   bedtime: Text,
   daily_minutes: Allowance? = none,
   category_minutes: Map<Text, Allowance> = Map(),
+  weekend: WeekendEntry? = none,
+}
+
+data WeekendEntry {
+  daily_minutes: Allowance? = none,
+  category_minutes: Map<Text, Allowance> = Map(),
 }
 
 pub type Mistake =
@@ -65,7 +71,7 @@ pub fn load(file: Path) -> Household { json.decode_strict<RulesFile>(io.read(fil
 fn RulesFile.to_household(self) -> Household {
   home = tzdata.load(@time_zone) else fail Mistake.unknown_zone(@time_zone)
   lists = @directory()
-  children = @children.map(entry => Child { name: entry.name, limits: entry.limits(@categories) })
+  children = @children.map(entry => entry.to_child(@categories))
   Household {
     home,
     directory: lists,
@@ -117,14 +123,27 @@ fn RulesFile.owners(self, children: [Child]) -> Map<Device, Owner> {
   owners
 }
 
-fn ChildEntry.limits(self, categories: [CategoryEntry]) -> Limits {
-  for name, _ in @category_minutes {
+fn ChildEntry.to_child(self, categories: [CategoryEntry]) -> Child {
+  changes = @weekend else WeekendEntry {}
+  check_timed(@category_minutes, categories)
+  check_timed(changes.category_minutes, categories)
+  usual = Limits {
+    bedtime: read_hours(@bedtime),
+    daily: @daily_minutes,
+    categories: @category_minutes,
+  }
+
+  var weekend = Limits { ..usual, daily: changes.daily_minutes else usual.daily }
+  for name, minutes in changes.category_minutes { weekend.categories[name] = minutes }
+  Child { name: @name, usual, weekend }
+}
+
+fn check_timed(minutes: Map<Text, Allowance>, categories: [CategoryEntry]) {
+  for name, _ in minutes {
     category =
       categories.first_where(entry => entry.name == name) else fail Mistake.unknown_category(name)
     if category.night_only is not none { fail Mistake.minutes_at_night(name) }
   }
-
-  Limits { bedtime: read_hours(@bedtime), daily: @daily_minutes, categories: @category_minutes }
 }
 
 fn add_devices(edit owners: Map<Device, Owner>, names: [Text], owner: Owner) {

@@ -54,6 +54,34 @@ test "an allowance fits in a day, and a name on one line" {
   expect read_with("video", each("", `two\nlines`)) fails json.Error { .. }
 }
 
+// Returns Leo, who has 45 minutes of games and no other limit, with this weekend.
+fn leo_with(weekend: Str) -> Child {
+  read_with(`"name": "Leo",`, `"name": "Leo", "weekend": ` + weekend + ",").children[1]
+}
+
+test "an empty weekend changes nothing" {
+  leo = leo_with(each("\{}", "null", `{"daily_minutes": null, "category_minutes": {}}`))
+  expect leo.weekend == leo.usual and leo.usual.categories == Map.of_pairs([("games", 45)])
+}
+
+test "a weekend's minutes are checked as the child's own are" {
+  expect leo_with(`{"category_minutes": {"chess": 30}}`) fails Mistake.unknown_category("chess")
+  expect leo_with(`{"category_minutes": {"downloads": 30}}`) fails Mistake.minutes_at_night(
+    "downloads"
+  )
+  expect leo_with(
+    each(
+      `{"daily_minutes": -1}`,
+      `{"daily_minutes": 1441}`,
+      `{"category_minutes": {"games": 1441}}`,
+      `{"category_minutes": null}`,
+      `{"bedtime": "22:00-08:00"}`,
+      `{"weekend": {}}`,
+      "180",
+    )
+  ) fails json.Error { .. }
+}
+
 const example: [u8] = embed "../rules.example.json"
 
 test "the example file has no mistakes" {
