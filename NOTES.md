@@ -35,8 +35,8 @@ The owner has settled the first sixteen, which are now the last section. This on
 - Each day's count of minutes, used and given, is kept for good. Site names and keys are never saved or logged.
 - Time zone rules are built into the program, so rebuild it if the country changes its clocks.
 - A parent's minutes are written in digits alone. Spacing doesn't matter to a repeat, but `015` and `15` are different words.
-- A repeat's ten minutes count from when the change was made, before its wait for the disk. A copy that arrives during that wait is a repeat however long the wait is, and so is one that arrives after the clock was set back to before the change.
-- `STATUS`, a repeat of a message that's already saved, and every error but `not-saved` are answered from what's saved, without waiting for the disk. Up to 1,024 other messages from parents can wait for it, and the next gets `ERROR not-saved`.
+- A repeat's ten minutes count from when the change was made, before its wait for the disk. A copy that arrives during that wait is a repeat however long the wait is, and so is one that arrives after the clock was set back to before the change. But from 00:10 on Monday, a copy of a gift that's still unsaved gets `no-limit` if only the weekend had its limit.
+- `STATUS`, a repeat of a message that's already saved, and every error but `not-saved` are answered from what's saved, without waiting for the disk. The exception is `no-limit` for a limit that the child had under ten minutes ago, on Sunday, since that gift may be a repeat of one that's still being saved. Up to 1,024 other messages from parents can wait for it, and the next gets `ERROR not-saved`.
 - The 1,024 bytes of an `OK` include its newline.
 - A pause ends at a moment on the server's clock, so setting that clock back lengthens it.
 - A `null` for `weekend`, or for its `daily_minutes`, is the same as leaving it out. So a weekend can raise a limit to 1440, but can't remove it.

@@ -1,12 +1,11 @@
 // The datagrams that a parent and the server exchange. README.md describes them.
 import sha256
-import time
 import ./household { Child, Household }
 import ./meter { Allowance, Meter }
 import ./policy { Limits }
 import ./protocol { Id, KeyHash, Problem, max_datagram_size }
 import ./receipts { Fingerprint }
-import ./usage { Gift, Usage }
+import ./usage { Usage }
 
 // A message's first four words are its verb, its id, the key and the child.
 pub table Verb | word: Str | min_words: Int | max_words: Int {
@@ -22,8 +21,8 @@ pub data Message { verb: Verb, child: Child, details: List<List<u8>>, fingerprin
 
 pub type Minutes = Int where 1 <= it <= 1440
 
-// What a message asks to have changed.
-pub type Order = give(Gift) | pause(Minutes) | resume
+// What a message asks to have changed. Which limits a gift raises depends on the day.
+pub type Order = give(minutes: Minutes, category: Text?) | pause(Minutes) | resume
 
 // Returns none for a datagram that isn't meant as a parent's message.
 pub fn heading_of(datagram: [u8]) -> (Verb, Id)? {
@@ -67,17 +66,17 @@ pub fn parse(verb: Verb, datagram: [u8], key_hash: KeyHash?, household: Househol
 }
 
 // Returns none if the message changes nothing.
-pub fn Message.order(self, categories: [Text], today: time.Date) -> Order? fails Problem {
+pub fn Message.order(self, categories: [Text]) -> Order? fails Problem {
   claim match @verb {
     :status => succeeds and result is none
-    :give => if succeeds { result is some(:give(_)) }
+    :give => if succeeds { result is some(:give(_, _)) }
     :pause => if succeeds { result is some(:pause(_)) }
     :resume => succeeds and result is some(:resume)
   }
 
   match @verb {
     :status => none
-    :give => :give(@gift(categories, @child.limits_on(today)))
+    :give => :give(@minutes(), @category(categories))
     :pause => :pause(@minutes())
     :resume => :resume
   }
@@ -87,16 +86,10 @@ fn Message.minutes(self) -> Minutes fails Problem {
   Minutes.of(@details[0].to_u64() else fail :bad_minutes) else fail :bad_minutes
 }
 
-fn Message.gift(self, categories: [Text], limits: Limits) -> Gift fails Problem {
-  minutes = @minutes()
-  var category: Text? = none
-  if @details.get(1) is some(word) {
-    name = categories.first_where(it => word == as_word(it)) else fail :unknown_category
-    if limits.categories.has(name) { category = name }
-  }
-
-  if limits.daily is none and category is none { fail :no_limit }
-  Gift { minutes, raises_total: limits.daily is not none, category }
+fn Message.category(self, categories: [Text]) -> Text? fails Problem {
+  word = try @details.get(1)
+  name = categories.first_where(it => word == as_word(it)) else fail :unknown_category
+  name
 }
 
 // A word is compared with this, and never decoded, so each name has just one spelling.

@@ -69,15 +69,27 @@ fn obey(household: Household, message: Message) fails Problem {
   earlier = database.state().receipts.time_of(message.fingerprint)
   if earlier is some(then) and receipts.is_recent(then, Clock.now()) { return }
 
-  today = WallClock.at(household.home, Clock.now()).date
-  order = message.order(household.timed_categories, today) else return
-  save(household.home, message, order, earlier) catch e {
+  order = message.order(household.timed_categories) else return
+  if is_sure_to_lack_limit(household.home, message.child, order) { fail :no_limit }
+  had_limit = save(household.home, message, order, earlier) catch e {
     Log.line("couldn't save a parent's change: {e}")
     fail :not_saved
   }
+
+  if not had_limit { fail :no_limit }
 }
 
-fn save(home: Zone, message: Message, order: Order, earlier: Moment?) {
+// Whether a gift can be refused without waiting for the disk. Just after midnight, it may be a
+// repeat of one that's still being saved, and that raised a limit of yesterday's.
+fn is_sure_to_lack_limit(home: Zone, child: Child, order: Order) -> Bool {
+  :give(minutes, category) = order else return false
+  now = Clock.now()
+  [now, now - receipts.repeat_window].all(moment => {
+    child.limits_on(WallClock.at(home, moment).date).gift(minutes, category) is none
+  })
+}
+
+fn save(home: Zone, message: Message, order: Order, earlier: Moment?) -> Bool {
   claim if succeeds { saved_state.Database.change returned _ }
   claim before carry_out(_, its_home, its_message, its_order, its_earlier, _) {
     identical(its_home, home)
@@ -100,6 +112,7 @@ fn save(home: Zone, message: Message, order: Order, earlier: Moment?) {
 
 // `earlier` is the saved receipt that these words had when they arrived. Any other is from a copy
 // that was still being saved then, and this is a repeat of it however long the disk has taken.
+// Returns false, and changes nothing, for a new gift that finds no limit to raise on `now`'s day.
 fn carry_out(
   edit state: State,
   home: Zone,
@@ -107,7 +120,7 @@ fn carry_out(
   order: Order,
   earlier: Moment?,
   now: Moment,
-) {
+) -> Bool {
   spec who = message.child.name
   spec today = WallClock.at(home, now).date
   spec receipt = (old state).receipts.time_of(message.fingerprint)
@@ -119,7 +132,9 @@ fn carry_out(
     identical(state, old state)
   } else {
     state.receipts.time_of(message.fingerprint) == some(now) and match order {
-      :give(gift) => state.usage(who, today).is_raised_from((old state).usage(who, today), gift)
+      :give(minutes, category) => message.child.limits_on(today).gift(minutes, category)
+          is some(gift)
+        and state.usage(who, today).is_raised_from((old state).usage(who, today), gift)
         and state.differs_only_at(old state, who, today)
       :pause(minutes) =>
         state.has_only_new_pause(old state, who, Pause { until: now + 1m * minutes })
@@ -132,19 +147,22 @@ fn carry_out(
 
   if state.receipts.time_of(message.fingerprint) is some(then)
       and (receipts.is_recent(then, now) or earlier != some(then)) {
-    return
+    return true
   }
 
-  state.receipts.add(message.fingerprint, now)
   child = message.child.name
   match order {
-    :give(gift) => {
+    :give(minutes, category) => {
       date = WallClock.at(home, now).date
+      gift = message.child.limits_on(date).gift(minutes, category) else return false
       state.record(child, date, state.usage(child, date).after_gift(gift))
     }
     :pause(minutes) => state.pause(child, until: now + 1m * minutes)
     :resume => state.resume(child)
   }
+
+  state.receipts.add(message.fingerprint, now)
+  true
 }
 
 fn show_day(id: Id, household: Household, child: Child) -> Text {

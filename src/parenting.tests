@@ -5,7 +5,9 @@ import server/scenarios {
   checkpoint, count_writes_containing, kill, power_loss, set_disk_fault, wait, write_file,
   move_clock, send_sigterm, start, udp_connect_to, write_bytes,
 }
+import ./hours { Hours }
 import ./main
+import ./policy { Limits }
 
 with scenarios
 
@@ -457,4 +459,18 @@ test "data from before there were gifts still opens, and takes one" {
     start([])
     expect day_of("Maya").starts_with("paused=0 total=1/15 games=1/7 ")
   })
+}
+
+// Midnight may strike between a gift's arrival and its change, so this calls the change directly.
+test "a gift goes by the limits of the day on which it's made" {
+  usual = Limits { bedtime: Hours { from: 7200, until: 25_200 }, daily: none, categories: Map() }
+  child = Child { name: "Leo", usual, weekend: Limits { ..usual, daily: 30 } }
+  message = Message { verb: :give, child, details: [], fingerprint: [0; 32] }
+  (day, has_limit) = each((15, false), (16, true), (17, true), (18, false))
+  date = time.Date { year: 2027, month: 1, day }
+  var state = State()
+  expect carry_out(edit state, Zone.new_utc(), message, :give(5, none), none, date.start_of_day())
+    == has_limit
+  expect state.usage("Leo", date).total.given == if has_limit { 5 } else { 0 }
+  expect (state.receipts.time_of(message.fingerprint) is not none) == has_limit
 }

@@ -3,11 +3,19 @@ import time { UnixSeconds }
 import ./directory { Activity }
 import ./hours { Hours, WallClock }
 import ./meter { Allowance, Meter }
-import ./usage { Usage }
+import ./usage { Gift, Usage }
 import ./verdict { Reason, Verdict, allows, max_reuse }
 
 // What the parent allows one child on one day.
 pub data Limits { bedtime: Hours, daily: Allowance?, categories: Map<Text, Allowance> }
+
+// A gift raises the total and the named category, wherever there's such a limit. Returns none if
+// there's neither.
+pub fn Limits.gift(self, minutes: Allowance, named: Text?) -> Gift? {
+  category = if named is some(name) and @categories.has(name) { named } else { none }
+  if @daily is none and category is none { return none }
+  Gift { minutes, raises_total: @daily is not none, category }
+}
 
 // `usage` is the child's usage with this request in it.
 pub data Decision { verdict: Verdict, usage: Usage }

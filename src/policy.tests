@@ -1,6 +1,5 @@
 import zone
 import ./directory { Category }
-import ./usage { Gift }
 
 // The child may play for two minutes a day, and has been given `given` more.
 fn verdict_at(to_midnight: Int, used: u32, given: Allowance) -> Verdict {

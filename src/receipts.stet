@@ -1,7 +1,7 @@
 // Remembers when each of a parent's recent messages was carried out, so that a repeat isn't.
 import server/store
 
-const repeat_window = 10m
+pub const repeat_window = 10m
 
 // This is far longer than the window, in case the clock is set back or a copy waits for the disk.
 const kept_for = 24h

@@ -1,6 +1,6 @@
 // These tests run the real main through a weekend, on a simulated network, disk and clock.
 import time
-import server/scenarios { move_clock, udp_connect_to, write_bytes }
+import server/scenarios { move_clock, set_disk_fault, wait, udp_connect_to, write_bytes }
 import ./main
 
 with scenarios
@@ -131,5 +131,28 @@ test "a gift raises the limits that the child has that day" {
     set_clock(monday, "00:01:00")
     expect send("GIVE 2 pk Leo 1 games") == "OK 2 paused=0 total=0/- games=0/- video=0/-"
     expect send("GIVE 3 pk Leo 1 games") == "ERROR 3 no-limit"
+  })
+}
+
+test "no-limit doesn't wait for a disk that fails or hangs" {
+  with_server(() => {
+    set_clock(monday, "00:10:00")
+    expect ask("phone", "a.org").starts_with("YES")
+    set_disk_fault(each(:error, :slow(1m)))
+    expect not ask("watch", "a.org").starts_with("YES")
+    expect send("GIVE 1 pk Leo 5") == "ERROR 1 no-limit"
+  })
+}
+
+test "a copy of Sunday's gift is a repeat on Monday, even if that's still being saved" {
+  with_server(() => {
+    set_clock(sunday, "23:59:50")
+    expect ask("phone", "a.org").starts_with("YES")
+    set_disk_fault(:slow(1m))
+    for _ in 0..4 { expect send("GIVE 1 pk Leo 5") == "" }
+
+    set_disk_fault(:ok)
+    wait(2m)
+    for _ in 0..4 { expect send("").starts_with("OK 1 paused=0 total=0/- ") }
   })
 }
