@@ -13,7 +13,8 @@
       "devices": ["3c:22:fb:01:02:03", "3c:22:fb:04:05:06"],
       "bedtime": "20:30-07:00",
       "daily_minutes": 120,
-      "category_minutes": {"games": 45, "video": 60}
+      "category_minutes": {"games": 45, "video": 60},
+      "weekend": {"daily_minutes": 180, "category_minutes": {"games": 90}}
     }
   ],
   "unrestricted_devices": ["a4:83:e7:0a:0b:0c"]

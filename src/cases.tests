@@ -1,6 +1,9 @@
-// A day of the parent's messages, from the ticket that added them, on the real main.
+// A day of the parent's messages and then a weekend, from the tickets that added them, on the real
+// main.
 import time
-import server/scenarios { kill, move_clock, start, udp_connect_to, write_bytes, write_file }
+import server/scenarios {
+  checkpoint, kill, move_clock, start, udp_connect_to, write_bytes, write_file,
+}
 import ./main
 
 with scenarios
@@ -40,7 +43,12 @@ fn restart() {
   start([])
 }
 
-test "a day of gifts, pauses and repeats" {
+fn restart_with(new_rules: Str) {
+  write_file("rules.json", new_rules)
+  restart()
+}
+
+test "a day of gifts, pauses and repeats, and then a weekend" {
   scenarios.run(
     main_on_whole_seconds,
     settings: [
@@ -55,6 +63,13 @@ test "a day of gifts, pauses and repeats" {
       give_just_before_bedtime()
       give_just_before_midnight()
       make_mistakes()
+      restart_with(weekend_rules())
+      begin_the_weekend()
+      use_up_saturdays_games()
+      limit_only_the_weekend()
+      end_the_weekend()
+      move_to_auckland()
+      make_mistakes_in_a_weekend()
     },
   )
 }
@@ -138,7 +153,89 @@ fn make_mistakes() {
     expect send("00:01:00", datagram, day: 12) == error
   }
 
-  write_file("rules.json", rules(""))
-  restart()
+  restart_with(rules(""))
   expect send("00:02:00", "GIVE 20 pk Mary%20Jo 5 games", day: 12) == "ERROR 20 no-limit"
+}
+
+const friday = 15
+const saturday = 16
+const sunday = 17
+const monday = 18
+
+fn weekend_rules(mayas_games: Int = 90) -> Text {
+  rules(`, "weekend": {"daily_minutes": 30}`).replace(`"games": 90`, `"games": ` + "{mayas_games}")
+}
+
+fn begin_the_weekend() {
+  expect send("16:00:00", "ASK 21 rk {maya} roblox.com", friday)
+    == "YES 21 2700 60 category-left You have 45 minutes left for games today."
+  expect send("23:59:59", "STATUS 22 pk Maya", friday)
+    == "OK 22 paused=0 total=1/120 games=1/45 video=0/60"
+  expect send("00:00:00", "STATUS 23 pk Maya", saturday)
+    == "OK 23 paused=0 total=0/180 games=0/90 video=0/60"
+  expect send("10:00:00", "ASK 24 rk {maya} roblox.com", saturday)
+    == "YES 24 5400 60 category-left You have 90 minutes left for games today."
+  expect send("10:01:00", "ASK 25 rk {maya} youtube.com", saturday)
+    == "YES 25 3600 60 category-left You have 60 minutes left for video today."
+  expect send("10:02:00", "ASK 26 rk {maya} example.com", saturday)
+    == "YES 26 10680 60 daily-left You have 178 minutes left today."
+}
+
+fn use_up_saturdays_games() {
+  game = "ASK 0 rk {maya} roblox.com"
+  for minute in 0..=88 {
+    expect send("{11 + minute / 60}:{(minute % 60).zero_pad(2)}:00", game, saturday)
+      .starts_with("YES")
+  }
+
+  expect send("12:29:00", game, saturday).starts_with("NO 0 0 60 category-used-up ")
+  expect send("12:30:00", "GIVE 27 pk Maya 15 games", saturday)
+    == "OK 27 paused=0 total=92/195 games=90/105 video=1/60"
+  restart_with(weekend_rules(mayas_games: 60))
+  expect send("12:40:00", "STATUS 28 pk Maya", saturday)
+    == "OK 28 paused=0 total=92/195 games=90/75 video=1/60"
+  expect send("12:40:00", game, saturday).starts_with("NO 0 0 60 category-used-up ")
+}
+
+fn limit_only_the_weekend() {
+  expect send("13:00:00", "ASK 29 rk phone example.com", saturday)
+    == "YES 29 1800 60 daily-left You have 30 minutes left today."
+  expect send("13:00:10", "GIVE 30 pk Mary%20Jo 10", saturday)
+    == "OK 30 paused=0 total=1/40 games=0/- video=0/-"
+}
+
+fn end_the_weekend() {
+  expect send("20:29:30", "ASK 31 rk {maya} example.com", sunday)
+    == "YES 31 30 30 until-bedtime This is open until bedtime, at 20:30."
+  expect send("20:29:30", "STATUS 32 pk Maya", sunday)
+    == "OK 32 paused=0 total=1/180 games=0/60 video=0/60"
+  expect send("16:00:00", "STATUS 33 pk Maya", monday)
+    == "OK 33 paused=0 total=0/120 games=0/45 video=0/60"
+  expect send("16:00:00", "GIVE 34 pk Mary%20Jo 10", monday) == "ERROR 34 no-limit"
+}
+
+fn move_to_auckland() {
+  restart_with(weekend_rules(mayas_games: 60).replace("Europe/London", "Pacific/Auckland"))
+  expect send("10:59:59", "STATUS 35 pk Maya", day: 22)
+    == "OK 35 paused=0 total=0/120 games=0/45 video=0/60"
+  expect send("11:00:00", "STATUS 36 pk Maya", day: 22)
+    == "OK 36 paused=0 total=0/180 games=0/60 video=0/60"
+}
+
+fn make_mistakes_in_a_weekend() {
+  restart_with(rules(`, "weekend": {}`))
+  expect send("12:00:00", "STATUS 0 pk Mary%20Jo", day: 23)
+    == "OK 0 paused=0 total=0/- games=0/- video=0/-"
+  kill()
+  for weekend in [
+    `{"daily_minutes": 1441}`,
+    `{"category_minutes": {"chess": 30}}`,
+    `{"category_minutes": {"downloads": 30}}`,
+    `{"bedtime": "22:00-08:00"}`,
+  ] {
+    write_file("rules.json", rules(`, "weekend": ` + weekend))
+    since = checkpoint()
+    start([])
+    expect since.exit_codes() == [2]
+  }
 }
