@@ -1,6 +1,6 @@
 // Compares the real server's replies with a plain model of the rules, for two children in Berlin,
-// through midnight, the clock changes, restarts, a clock that's set back and a parent's messages.
-// The model shares no code with the server.
+// through midnight, weekends, the clock changes, restarts, a clock that's set back and a parent's
+// messages. The model shares no code with the server.
 import random
 import server/scenarios { kill, move_clock, power_loss, start, udp_connect_to, write_bytes }
 import ./main
@@ -21,11 +21,13 @@ const rules = """
     "children": [
       \{
         "name": "Ida", "devices": ["console", "watch"], "bedtime": "02:30-04:00",
-        "daily_minutes": 5, "category_minutes": \{"games": 2}
+        "daily_minutes": 5, "category_minutes": \{"games": 2},
+        "weekend": \{"daily_minutes": 3, "category_minutes": \{"video": 2}}
       },
       \{
         "name": "Sam", "devices": ["desktop"], "bedtime": "23:00-02:15",
-        "category_minutes": \{"games": 3, "video": 1}
+        "category_minutes": \{"games": 3, "video": 1},
+        "weekend": \{"daily_minutes": 6, "category_minutes": \{"games": 4}}
       }
     ],
     "unrestricted_devices": ["laptop"]
@@ -36,6 +38,14 @@ const rules = """
 table Kid | bedtime: (Int, Int) | daily: Int? | games: Int? | video: Int? {
   ida     | (230, 400)          | 5           | 2           | none
   sam     | (2300, 215)         | none        | 3           | 1
+}
+
+table weekend_limit(kid: Kid, count: Count) -> Int? {
+  :ida | :daily => 3
+  :ida | :video => 2
+  :sam | :daily => 6
+  :sam | :games => 4
+  _    | _      => none
 }
 
 const night = (130, 245)
@@ -71,6 +81,9 @@ fn local(now: Int) -> Int {
 fn is_clock_change(now: Int) -> Bool { now == spring or now == autumn }
 
 fn day_of(now: Int) -> Int { local(now) / 86_400 }
+
+// Day 0 was a Thursday.
+fn is_weekend(now: Int) -> Bool { day_of(now) % 7 is 2 | 3 }
 
 fn time_of(now: Int) -> Int { local(now) / 3600 % 24 * 100 + local(now) / 60 % 60 }
 
@@ -110,7 +123,8 @@ fn Model.seconds_paid(self, kid: Kid, count: Count, now: Int) -> Int {
   if latest.start <= now < latest.start + 60 { latest.start + 60 - now } else { 0 }
 }
 
-fn limit_of(kid: Kid, count: Count) -> Int? {
+fn limit_of(kid: Kid, count: Count, now: Int) -> Int? {
+  if is_weekend(now) and weekend_limit(kid, count) is some(minutes) { return minutes }
   match count {
     :daily => kid.daily
     :games => kid.games
@@ -125,12 +139,12 @@ fn Model.used(self, kid: Kid, count: Count, now: Int) -> Int {
 fn Model.raised_limit(self, kid: Kid, count: Count, now: Int) -> Int? {
   todays =
     @presents.filter(it => it.kid == kid and it.count == count and day_of(it.at) == day_of(now))
-  min(1440, (try limit_of(kid, count)) + todays.sum(it => it.minutes))
+  min(1440, (try limit_of(kid, count, now)) + todays.sum(it => it.minutes))
 }
 
 fn Model.seconds_allowed(self, kid: Kid, count: Count, now: Int) -> Int? {
   spent = @used(kid, count, now) * 60 - @seconds_paid(kid, count, now)
-  plain = (try limit_of(kid, count)) * 60 - spent
+  plain = (try limit_of(kid, count, now)) * 60 - spent
   raised = (try @raised_limit(kid, count, now)) * 60 - spent
   to_midnight = seconds_until(now, then => day_of(then) != day_of(now))
   if raised <= to_midnight { raised } else { max(plain, to_midnight) }
@@ -152,8 +166,9 @@ fn Model.tell(edit self, note: Note, now: Int) -> Text {
   kid = note.kid
   if not @obeyed.any(((earlier, at)) => earlier == note and now < at + 600) {
     if note.wish is :give(minutes, category) {
-      counts =
-        Count.all.filter(it => (it is :daily or category == it) and limit_of(kid, it) is not none)
+      counts = Count.all.filter(
+        it => (it is :daily or category == it) and limit_of(kid, it, now) is not none
+      )
       if counts.is_empty() { return "ERROR {note.id} no-limit\n" }
       for count in counts { @presents.push(Present { kid, count, minutes, at: now }) }
     }
@@ -276,7 +291,8 @@ fn next_note(edit rng: random.Rng) -> Note {
   Note { id: rng.below(2), kid: Kid.all[rng.below(2)], wish }
 }
 
-// Asks random questions from the evening before a clock change, and returns the replies' codes.
+// Asks random questions from the Saturday evening before a clock change, and returns the replies'
+// codes.
 fn compare(seed: u64, clock_change: Int, questions: Int, has_parent: Bool = false) -> Set<Text> {
   var rng = random.new(seed), model = Model {}, now = clock_change - 5 * 3600, codes = Set<Text>()
   scenarios.run(

@@ -25,6 +25,7 @@ fn noon_zone() -> Text {
 
 fn rules(device: Str) -> Text {
   games = json.encode(List.filled_by(site_count, i => "game-{i}.example"))
+  weekend = json.encode(Map.of(List.filled_by(1000, i => i), i => ("other {i}", 1440)))
   others = List.filled_by(1000, i => "\{\"name\": \"other {i}\", \"sites\": []}").join(", ")
   """
     \{
@@ -33,7 +34,7 @@ fn rules(device: Str) -> Text {
       "categories": [\{"name": "games", "sites": {games}}, \{"name": "{longest_name}", "sites": []}, {others}],
       "children": [\{
         "name": "Maya", "devices": ["tablet", "{device}"], "bedtime": "20:00-07:00",
-        "category_minutes": \{"games": 10}
+        "category_minutes": \{"games": 10}, "weekend": \{"category_minutes": {weekend}}
       }, \{
         "name": "{longest_name}", "devices": [], "bedtime": "20:00-07:00",
         "category_minutes": \{"{longest_name}": 0}
