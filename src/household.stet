@@ -26,6 +26,10 @@ const saturday = 6  // Weekdays count from 1 for Monday.
 
 // `date` is the household's.
 pub fn Child.limits_on(self, date: time.Date) -> read Limits {
+  // 3 January 1970 was a Saturday.
+  spec is_weekend = (time.epoch_day(date) - 2).floor_mod(7) < 2
+  claim identical(result, if is_weekend { @weekend } else { @usual })
+
   if date.weekday() >= saturday { @weekend } else { @usual }
 }
 

@@ -56,7 +56,7 @@ pub fn reply_to(household: Household, key_hash: KeyHash?, datagram: [u8]) -> Tex
 fn obey(household: Household, message: Message) fails Problem {
   // Unless the message is a repeat or asks for no change, its order has been saved.
   claim if succeeds {
-    receipts.is_recent returned true or Message.order returned none or save returned _
+    receipts.is_recent returned true or Message.order returned none or save returned true
   }
 
   claim before save(_, its_message, its_order, _) {
@@ -64,7 +64,7 @@ fn obey(household: Household, message: Message) fails Problem {
   }
 
   // Only not-saved may have changed anything.
-  claim succeeds or fails :not_saved or save never called
+  claim succeeds or fails :not_saved or save never called or save returned false
 
   earlier = database.state().receipts.time_of(message.fingerprint)
   if earlier is some(then) and receipts.is_recent(then, Clock.now()) { return }
@@ -89,8 +89,13 @@ fn is_sure_to_lack_limit(home: Zone, child: Child, order: Order) -> Bool {
   })
 }
 
+// Returns what `carry_out` did.
 fn save(home: Zone, message: Message, order: Order, earlier: Moment?) -> Bool {
-  claim if succeeds { saved_state.Database.change returned _ }
+  claim if succeeds {
+    saved_state.Database.change returned _ and carry_out returned result
+  }
+
+  claim saved_state.Database.change.calls.size <= 1
   claim before carry_out(_, its_home, its_message, its_order, its_earlier, _) {
     identical(its_home, home)
       and identical(its_message, message)
@@ -101,8 +106,8 @@ fn save(home: Zone, message: Message, order: Order, earlier: Moment?) -> Bool {
   slots.try_run(waiting_orders, "parents", () => {
     database.change(rules.no_caller(), (state, _) => {
       // What the store saves is what `carry_out` left.
-      claim any carry_out(left, _, _, _, _, now) returned _ {
-        identical(left, state) and Clock.now returned now
+      claim any carry_out(left, _, _, _, _, now) returned given {
+        given == result and identical(left, state) and Clock.now returned now
       }
 
       carry_out(edit state, home, message, order, earlier, Clock.now())
@@ -127,13 +132,16 @@ fn carry_out(
   spec is_repeat =
     receipt is some(then) and (now.micros() < then.micros() + 600_000_000 or receipt != earlier)
 
-  // A repeat changes nothing. Anything else is remembered, and done to that child alone.
-  claim if is_repeat {
+  // A repeat changes nothing, and nor does a gift with no limit to raise today. Anything else is
+  // remembered, and done to that child alone.
+  spec limits = message.child.limits_on(today)
+  spec lacks_limit = order is :give(amount, named) and limits.gift(amount, named) is none
+  claim result == (is_repeat or not lacks_limit)
+  claim if is_repeat or lacks_limit {
     identical(state, old state)
   } else {
     state.receipts.time_of(message.fingerprint) == some(now) and match order {
-      :give(minutes, category) => message.child.limits_on(today).gift(minutes, category)
-          is some(gift)
+      :give(minutes, category) => limits.gift(minutes, category) is some(gift)
         and state.usage(who, today).is_raised_from((old state).usage(who, today), gift)
         and state.differs_only_at(old state, who, today)
       :pause(minutes) =>
@@ -166,6 +174,13 @@ fn carry_out(
 }
 
 fn show_day(id: Id, household: Household, child: Child) -> Text {
+  // The limits that are shown are the child's for today.
+  claim before messages.day_line(_, limits, _, _, _) {
+    any Clock.now() returned at {
+      identical(limits, child.limits_on(WallClock.at(household.home, at).date))
+    }
+  }
+
   saved = database.state()
   now = Clock.now()
   today = WallClock.at(household.home, now).date

@@ -12,6 +12,15 @@ pub data Limits { bedtime: Hours, daily: Allowance?, categories: Map<Text, Allow
 // A gift raises the total and the named category, wherever there's such a limit. Returns none if
 // there's neither.
 pub fn Limits.gift(self, minutes: Allowance, named: Text?) -> Gift? {
+  spec has_category = named is some(it) and @categories.has(it)
+  claim if result is some(given) {
+    given.minutes == minutes
+      and given.raises_total == (@daily is not none)
+      and given.category == if has_category { named } else { none }
+  }
+
+  claim (result is none) == (@daily is none and not has_category)
+
   category = if named is some(name) and @categories.has(name) { named } else { none }
   if @daily is none and category is none { return none }
   Gift { minutes, raises_total: @daily is not none, category }
@@ -273,26 +282,53 @@ pub proof fn no_request_revives_an_allowance(
 }
 
 // Unless a parent gives time, a router that reuses a refusal never blocks a child who would by then
-// get a yes. Their usage can be whatever other requests have made it, or anything at all once the
-// day has changed.
+// get a yes. Their usage can be whatever other requests have made it. Once the day has changed, it
+// and their allowances can be anything at all.
 pub proof fn a_reused_refusal_is_still_right(
   limits: Limits,
   activity: Activity,
   usage: Usage,
   clock: WallClock,
+  later_limits: Limits,
   later_usage: Usage,
   later_clock: WallClock,
 ) {
   spec wait = Int(later_clock.unix_time) - Int(clock.unix_time)
 
   require wait >= 0 and later_clock.second == clock.second_after(wait)
-  require if clock.is_today_after(wait) { keeps_spent(limits, usage, later_usage, clock.unix_time) }
+  require later_limits.bedtime == limits.bedtime
+  require if clock.is_today_after(wait) {
+    identical(later_limits, limits) and keeps_spent(limits, usage, later_usage, clock.unix_time)
+  }
 
   // If the clock was set back, it may come round to a minute that's already paid for.
   require usage.has_no_minute_after(clock.unix_time)
 
   claim if decide(limits, activity, usage, clock) returns first
-      and decide(limits, activity, later_usage, later_clock) returns later {
+      and decide(later_limits, activity, later_usage, later_clock) returns later {
     allows(first.verdict.reason) or wait >= first.verdict.reuse or not allows(later.verdict.reason)
+  }
+}
+
+// However much lower tomorrow's allowances are, a router that reuses a yes for real use past
+// midnight lets through nothing that the new day would refuse.
+pub proof fn a_reused_yes_is_still_right_tomorrow(
+  limits: Limits,
+  activity: Activity,
+  usage: Usage,
+  clock: WallClock,
+  later_limits: Limits,
+  later_usage: Usage,
+  later_clock: WallClock,
+) {
+  spec wait = Int(later_clock.unix_time) - Int(clock.unix_time)
+
+  require wait >= 0 and later_clock.second == clock.second_after(wait)
+  require later_limits.bedtime == limits.bedtime and not activity.is_background
+
+  claim if decide(limits, activity, usage, clock) returns first
+      and later_usage.is_carried_over_from(first.usage)
+      and decide(later_limits, activity, later_usage, later_clock) returns later {
+    not allows(first.verdict.reason) or wait >= first.verdict.reuse or allows(later.verdict.reason)
   }
 }

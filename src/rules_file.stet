@@ -124,6 +124,27 @@ fn RulesFile.owners(self, children: [Child]) -> Map<Device, Owner> {
 }
 
 fn ChildEntry.to_child(self, categories: [CategoryEntry]) -> Child {
+  // Nothing in a weekend reaches the other days.
+  claim if succeeds {
+    result.name == @name
+      and result.usual.daily == @daily_minutes
+      and identical(result.usual.categories, @category_minutes)
+  }
+
+  // A weekend has each number that it names, and is otherwise like any other day.
+  claim if succeeds {
+    result.weekend.bedtime == result.usual.bedtime
+      and result.weekend.daily == (@weekend?.daily_minutes else @daily_minutes)
+      and every category: Text {
+        result.weekend.categories.get(category)
+          == if @weekend is some(entry) and entry.category_minutes.has(category) {
+            entry.category_minutes.get(category)
+          } else {
+            @category_minutes.get(category)
+          }
+      }
+  }
+
   changes = @weekend else WeekendEntry {}
   check_timed(@category_minutes, categories)
   check_timed(changes.category_minutes, categories)
