@@ -1,8 +1,8 @@
-// A day of the parent's messages and then a weekend, from the tickets that added them, on the real
-// main.
+// The tickets' cases, in order, on the real main.
 import time
 import server/scenarios {
-  checkpoint, kill, move_clock, start, udp_connect_to, write_bytes, write_file,
+  checkpoint, kill, move_clock, set_disk_fault, start, udp_connect_to, wait, write_bytes,
+  write_file,
 }
 import ./main
 
@@ -30,12 +30,26 @@ fn main_on_whole_seconds() -> u8 {
   with Clock = WholeSeconds {} { main.main() }
 }
 
-fn send(time_of_day: Str, datagram: Str, day: Int = 11) -> Text {
-  udp_connect_to("home", 8090)
-  moment = time.parse("2027-01-{day}T{time_of_day}Z") else panic("that isn't a time")
+fn set_clock(date_and_time: Str) {
+  moment = time.parse("{date_and_time}Z") else panic("that isn't a time")
   move_clock(moment + 100ms - Clock.now())
-  reply = write_bytes("home", datagram, 5s).bytes().utf8_lossy()
+}
+
+// Returns none if no reply comes to the named socket in time.
+fn exchange(from: Str, datagram: Str, patience: Duration) -> Text? {
+  udp_connect_to(from, 8090)
+  reply = write_bytes(from, datagram, patience).bytes().utf8_lossy()
+  if reply == "" { return none }
   reply.strip_suffix("\n") else panic("a reply is one line")
+}
+
+fn send_at(date_and_time: Str, datagram: Str) -> Text {
+  set_clock(date_and_time)
+  exchange("home", datagram, 5s) else panic("no reply came")
+}
+
+fn send(time_of_day: Str, datagram: Str, day: Int = 11) -> Text {
+  send_at("2027-01-{day}T{time_of_day}", datagram)
 }
 
 fn restart() {
@@ -48,7 +62,7 @@ fn restart_with(new_rules: Str) {
   restart()
 }
 
-test "a day of gifts, pauses and repeats, and then a weekend" {
+test "a day of gifts, pauses and repeats, then a weekend, and then some bad days" {
   scenarios.run(
     main_on_whole_seconds,
     settings: [
@@ -70,6 +84,10 @@ test "a day of gifts, pauses and repeats, and then a weekend" {
       end_the_weekend()
       move_to_auckland()
       make_mistakes_in_a_weekend()
+      write_file("rules.json", example)
+      start([])
+      fail_a_sync_and_hang_the_next()
+      hang_a_save()
     },
   )
 }
@@ -238,4 +256,41 @@ fn make_mistakes_in_a_weekend() {
     start([])
     expect since.exit_codes() == [2]
   }
+}
+
+// Sends the datagram, which gets no yes, and asks about homework half a second later. A server
+// that's blocked holds up the scene too, so only the clock shows it.
+fn expect_open_after(from: Str, datagram: Str) {
+  started = Clock.monotonic()
+  expect not (exchange(from, datagram, 500ms)?.starts_with("YES") else false)
+  expect exchange("homework", "ASK 1 rk {maya} wikipedia.org", 1s)
+    == "YES 1 - 60 always-open This site is always open."
+  expect exchange("adult", "ASK 1 rk a4:83:e7:0a:0b:0c example.com", 1s)
+    == "YES 1 - 60 unrestricted This device has no limits."
+  expect Clock.monotonic() - started < 1.5s
+}
+
+// A scene can't have the store's syncs fail slowly or its writes hang, so test/bad_disk.sh does.
+fn fail_a_sync_and_hang_the_next() {
+  game = "ASK 1 rk {maya} roblox.com"
+  set_disk_fault(:error)
+  expect send("16:00:00", game, day: 25) == "ERROR 1 not-saved"
+  set_disk_fault(:slow(8s))
+  for _ in 0..10 { expect_open_after("monday", game) }
+
+  set_disk_fault(:ok)
+  wait(1m)
+}
+
+fn hang_a_save() {
+  set_clock("2027-01-26T16:00:00")
+  set_disk_fault(:slow(8s))
+  started = Clock.monotonic()
+  expect_open_after("tuesday", "ASK 1 rk {maya} roblox.com")
+  while Clock.monotonic() - started < 7s { expect_open_after("tuesday", "") }
+
+  set_disk_fault(:ok)
+  expect exchange("tuesday", "", 2s) is some(reply) and reply.starts_with("YES 1 ")
+  expect send("16:00:10", "STATUS 37 pk Maya", day: 26)
+    == "OK 37 paused=0 total=1/120 games=1/45 video=0/60"
 }
