@@ -11,6 +11,7 @@ import system
 import tasks
 import server/config
 import server/saved_state
+import server/slots
 import ./answering
 import ./household { Household }
 import ./messages
@@ -87,7 +88,11 @@ fn respond(socket: net.Socket, household: Household, keys: KeyHashes, datagram: 
 }
 
 // Each question has a task of its own. Returns false if the socket failed.
-fn answer_until_canceled(socket: net.Socket, household: Household, keys: KeyHashes) -> Bool {
+//
+// Keep everything that can reach a disk off this list of ports, the store and the log included. One
+// call that hung would block every task on this core.
+fn answer_until_canceled(socket: net.Socket, household: Household, keys: KeyHashes) -> Bool
+    uses Udp, Clock, tasks, slots.Slots {
   tasks.workers<Datagram>(
     max_tasks: answering.max_waiting(household) + parenting.max_waiting + spare_tasks,
     limits: tasks.request_limits,
