@@ -1,12 +1,11 @@
 # Notes
 
 ## Open questions
-The owner has settled the first sixteen, which are now the last section. This one came with weekends.
-
+- **Is it enough that the log mustn't go straight to a file on the bad disk?** Stet's runtime writes its own warnings, such as that a write failed, to standard error from any core, and a program can't redirect them. So with `2> file` on a disk that both fails and hangs, always-open sites can still wait. A pipe or systemd's journal is never waited for, and README.md says to use one.
 - **Should `seconds-left` stop at midnight when tomorrow's limit is lower?** It doesn't, since answers are worked out as before, from that day's numbers. So late on Sunday, a child whose bedtime is after midnight may be told of more time than Monday will give. They can't use it: the router has to ask again when the running minute ends, and then gets Monday's answer. A yes for background chatter, which is free, may be reused for up to 59 seconds of the new day.
 
 ## Rules that must always hold
-1. A site on the always-open list is never blocked.
+1. A site on the always-open list is never blocked, however the disk fails.
 2. A minute is charged to a child only once, however many devices and requests it had.
 3. A refused request costs nothing, and neither does background chatter.
 4. No permission outlasts bedtime. Only always-open sites and night-only downloads work then.
@@ -24,19 +23,18 @@ The owner has settled the first sixteen, which are now the last section. This on
 - A background name doesn't cover a longer name that's in a category.
 - A minute that runs over midnight is charged to the day that it began in.
 - A question with the wrong key, or with too many words, gets an `ERROR` even if it's about an always-open site. A device name that isn't valid gets one only for other sites.
-- Outside a paid minute, background chatter waits for any saves that are under way, and may get `ERROR not-saved` as real use would.
 - Times in a reply are rounded down, so in a paid minute's or a permission's last second, or after a very slow save, a yes has 0 seconds of reuse.
 - If a new minute can't be saved, or 1,024 of that child's questions are already waiting for the disk (which takes about 20 MB), the reply is `ERROR not-saved`. The same goes if bedtime begins, or the allowance ends, during the save. A save that failed or came too late may still have charged its one minute.
 - While the disk hangs, questions wait uncharged, and are decided when it's back. So however long it hangs, a child loses at most the one minute that was being saved, and may then start another.
 - Lowering an allowance takes effect on the minutes already used today. Usage and gifts are kept under the child's and the category's names, so renaming either starts its day afresh. Renaming a child also ends their pause.
 - If the server's clock is set back to before the running minute began, the next request starts another. A minute is a stretch of the clock's time, so if the clock is set back into the latest one, that part of it is free again.
 - Each day keeps its own latest minute, so setting the clock back over midnight can cost one extra minute.
-- The store rewrites its file about once in 30,000 saved minutes. If the disk hangs just then, every answer waits for it.
+- While the disk hangs, the log waits too, and keeps only the next 1,024 lines about failed saves.
 - Each day's count of minutes, used and given, is kept for good. Site names and keys are never saved or logged.
 - Time zone rules are built into the program, so rebuild it if the country changes its clocks.
 - A parent's minutes are written in digits alone. Spacing doesn't matter to a repeat, but `015` and `15` are different words.
 - A repeat's ten minutes count from when the change was made, before its wait for the disk. A copy that arrives during that wait is a repeat however long the wait is, and so is one that arrives after the clock was set back to before the change. But from 00:10 on Monday, a copy of a gift that's still unsaved gets `no-limit` if only the weekend had its limit.
-- `STATUS`, a repeat of a message that's already saved, and every error but `not-saved` are answered from what's saved, without waiting for the disk. The exception is `no-limit` for a limit that the child had under ten minutes ago, on Sunday, since that gift may be a repeat of one that's still being saved. Up to 1,024 other messages from parents can wait for it, and the next gets `ERROR not-saved`.
+- Up to 1,024 messages from parents can wait for the disk, and the next gets `ERROR not-saved`.
 - The 1,024 bytes of an `OK` include its newline.
 - A pause ends at a moment on the server's clock, so setting that clock back lengthens it.
 - A `null` for `weekend`, or for its `daily_minutes`, is the same as leaving it out. So a weekend can raise a limit to 1440, but can't remove it.

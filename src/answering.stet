@@ -9,6 +9,7 @@ import ./hours { WallClock }
 import ./household { Child, Household }
 import ./policy
 import ./protocol { KeyHash, Problem, Question }
+import ./saving { Saved }
 import ./sites { Site }
 import ./state { State, database }
 import ./verdict { Verdict, allows }
@@ -32,7 +33,7 @@ PausedWhileSaving is Shown {
 }
 
 // A verdict, when it was reached, and whether it started a minute.
-data Decided { verdict: Verdict, at: Moment, was_charged: Bool }
+pub data Decided { verdict: Verdict, at: Moment, was_charged: Bool }
 
 spec fn is_always_open(household: Household, site: Site) -> Bool {
   any listed in household.directory.always_open { site.is_within(listed) }
@@ -120,7 +121,7 @@ fn answer(household: Household, question: Question) -> Verdict fails Problem {
     none => verdict.refusal(:unknown_device)
     some(:unrestricted) => verdict.unlimited(:unrestricted)
     some(:child(child)) => answer_child(household.home, child, activity) catch e {
-      Log.line("couldn't save a minute: {e}")
+      saving.log("couldn't save a minute: {e}")
       fail :not_saved
     }
   }
@@ -134,59 +135,65 @@ fn answer_child(home: Zone, child: Child, activity: Activity) -> Verdict {
     identical(its_home, home)
       and identical(who, child)
       and what == activity
-      and any saved_state.Database<State>.state(_) returned saved { identical(state, saved.value) }
+      and any Saved.state() returned saved { identical(state, saved.value) }
   }
 
   claim before as_of_now(state, its_home, who, _) {
     identical(its_home, home)
       and identical(who, child)
-      and last saved_state.Database<State>.state(_) returned saved
+      and last Saved.state() returned saved
       and identical(state, saved.value)
   }
 
-  claim before charge(_, its_home, who, what) {
-    identical(its_home, home) and identical(who, child) and what == activity
-  }
+  claim before saving.charge(who, what) { identical(who, child) and what == activity }
 
   // The answer is a decision that costs nothing, or else one whose cost has been saved.
   claim if succeeds {
     decide_if_free returned some(result) or any as_of_now(_, _, _, decided) returned sent {
-      sent == result
-        and charge returned decided
-        and saved_state.Database<State>.change<Decided> returned decided
+      sent == result and saving.charge returned decided
     }
   }
 
   // A pause that was saved during the wait is seen.
-  claim after saved_state.Database<State>.change<Decided> returned _ {
-    saved_state.Database<State>.state called
+  claim after saving.charge returned _ { Saved.state called }
+  claim saving.charge.calls.size <= 1
+
+  // It fails only if it needed the store, and a change failed, had no slot or came too late.
+  claim if fails {
+    decide_if_free returned none
+      and (slots.try_run<Decided> returned none or saving.charge failed _ or as_of_now failed _)
+  }
+
+  if decide_if_free(Saved.state(), home, child, activity) is some(free) { return free }
+
+  charged = slots.try_run(waiting_saves, child.name, () => saving.charge(child, activity))
+    else fail DiskIsBehind {}
+  as_of_now(Saved.state(), home, child, charged)
+}
+
+// Returns what `charge` decided, once that's on disk. This runs on the core that saves.
+pub fn save(home: Zone, child: Child, activity: Activity) -> Decided {
+  claim before charge(_, its_home, who, what) {
+    identical(its_home, home) and identical(who, child) and what == activity
+  }
+
+  claim if succeeds {
+    charge returned result and saved_state.Database<State>.change<Decided> returned result
+  } else {
+    saved_state.Database.change failed _
   }
 
   // A charge first waits for the saves before it, and no other change can save something else.
   claim before charge(_, _, _, _) { wait_for_earlier_saves returned _ }
   claim saved_state.Database.change.calls.size <= 2
 
-  // It fails only if it needed the store, and a change failed, had no slot or came too late.
-  claim if fails {
-    decide_if_free returned none
-      and (slots.try_run<Decided> returned none
-        or saved_state.Database.change failed _
-        or as_of_now failed _)
-  }
+  wait_for_earlier_saves()
+  database.change(rules.no_caller(), (state, _) => {
+    // What the store saves is what `charge` left.
+    claim any charge(left) returned given { given == result and identical(left, state) }
 
-  if decide_if_free(database.state(), home, child, activity) is some(free) { return free }
-
-  charged = slots.try_run(waiting_saves, child.name, () => {
-    wait_for_earlier_saves()
-    database.change(rules.no_caller(), (state, _) => {
-      // What the store saves is what `charge` left.
-      claim any charge(left) returned given { given == result and identical(left, state) }
-
-      charge(edit state, home, child, activity)
-    })
-  }) else fail DiskIsBehind {}
-
-  as_of_now(database.state(), home, child, charged)
+    charge(edit state, home, child, activity)
+  })
 }
 
 // Without this, a router's retries would run up a minute every minute for as long as the disk hung.

@@ -2,14 +2,17 @@
 //
 // A UDP server that tells a home router whether a child's device may reach a site.
 import cli
+import cores
 import io
 import net
+import queue
 import serving
 import settings
 import sha256
 import system
 import tasks
 import server/config
+import server/mailbox
 import server/saved_state
 import server/slots
 import ./answering
@@ -18,16 +21,25 @@ import ./messages
 import ./parenting
 import ./protocol { KeyHash, max_datagram_size }
 import ./rules_file
+import ./saving { Jobs, LogLines, Saved }
 import ./state { State, database }
 
 // The saved minutes change only through `charge` and `carry_out`, whose claims say how.
-claim never uses saved_state.Database.change except [answering.answer_child, parenting.save]
+claim never uses saved_state.Database.change except [answering.save, parenting.save]
 claim never uses State.record except [answering.charge, parenting.carry_out]
+
+// The core that answers reaches those only by these two jobs, and sees only what they've saved.
+claim never uses answering.save except [saving.perform]
+claim never uses parenting.save except [saving.perform]
+claim never uses Jobs except [saving.charge, saving.carry_out, saving.serve, saving.stop]
+claim never uses saving.charge except [answering.answer_child]
+claim never uses Saved.publish except [saving.perform]
 
 // Only `parenting.reply_to`, which checks the parent's key, leads to these.
 claim never uses State.pause except [parenting.carry_out]
 claim never uses State.resume except [parenting.carry_out]
-claim never uses parenting.carry_out except [parenting.reply_to]
+claim never uses parenting.carry_out except [parenting.save]
+claim never uses saving.carry_out except [parenting.reply_to]
 claim never uses messages.day_line except [parenting.reply_to]
 
 // Nothing is sent but the replies.
@@ -92,7 +104,7 @@ fn respond(socket: net.Socket, household: Household, keys: KeyHashes, datagram: 
 // Keep everything that can reach a disk off this list of ports, the store and the log included. One
 // call that hung would block every task on this core.
 fn answer_until_canceled(socket: net.Socket, household: Household, keys: KeyHashes) -> Bool
-    uses Udp, Clock, tasks, slots.Slots {
+    uses Udp, Clock, tasks, slots.Slots, Jobs, Saved, LogLines {
   tasks.workers<Datagram>(
     max_tasks: answering.max_waiting(household) + parenting.max_waiting + spare_tasks,
     limits: tasks.request_limits,
@@ -102,15 +114,39 @@ fn answer_until_canceled(socket: net.Socket, household: Household, keys: KeyHash
   tasks.is_canceled()
 }
 
-fn serve(address: net.Address, household: Household, keys: KeyHashes) -> u8 {
-  _serving = serving.begin()
+data SocketFailed {}
+
+fn answer_until_told_to_stop(address: net.Address, household: Household, keys: KeyHashes) {
   socket = net.listen_udp(address.host, address.port)
   Console.line("listening on {address}")
   was_told_to_stop = tasks.cancel_when(
     () => answer_until_canceled(socket, household, keys),
     () => { _ = Signal.wait_for_term() },
   )
-  if was_told_to_stop { 0 } else { io.report(1, "timeleft: the socket failed") }
+  saving.stop()
+  if not was_told_to_stop { fail SocketFailed {} }
+}
+
+// One core answers and another saves, however few processors there are.
+fn serve(address: net.Address, household: Household, keys: KeyHashes) -> u8 {
+  claim before saving.serve(home) { identical(home, household.home) }
+
+  _serving = serving.begin()
+  with Jobs = mailbox.new(),
+      Saved = saving.Published { latest: database.state() },
+      LogLines = queue.Queue<LogLine>.new(saving.max_log_lines) {
+    cores.each(2, core => {
+      if core == 0 {
+        answer_until_told_to_stop(address, household, keys)
+      } else {
+        saving.serve(household.home)
+      }
+    }) catch SocketFailed(_) {
+      return io.report(1, "timeleft: the socket failed")
+    }
+  }
+
+  0
 }
 
 // With a key that didn't fit in a question as one word, every site would be blocked.
@@ -148,7 +184,7 @@ fn main() -> u8 {
   keys = KeyHashes { router, parent }
   data: Path = options.data?.path() else "data"
   with saved_state.Store = database.open_in(data) {
-    // This does without `database.upkeep()`, whose scheduled rewrites hold up every answer for as
+    // This does without `database.upkeep()`, whose scheduled rewrites hold up every save for as
     // long as the disk takes. They only erase removed rows, and none that's removed here has to be
     // erased.
     exit_code = serve(options.listen, household, keys)

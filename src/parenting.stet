@@ -10,6 +10,7 @@ import ./messages { Message, Order }
 import ./pause { Pause }
 import ./protocol { Id, KeyHash, Problem }
 import ./receipts
+import ./saving { Saved }
 import ./state { State, database }
 
 // If the disk hangs, a parent's messages mustn't take every task from the always-open sites. They
@@ -56,23 +57,31 @@ pub fn reply_to(household: Household, key_hash: KeyHash?, datagram: [u8]) -> Tex
 fn obey(household: Household, message: Message) fails Problem {
   // Unless the message is a repeat or asks for no change, its order has been saved.
   claim if succeeds {
-    receipts.is_recent returned true or Message.order returned none or save returned true
+    receipts.is_recent returned true
+      or Message.order returned none
+      or saving.carry_out returned true
   }
 
-  claim before save(_, its_message, its_order, _) {
+  claim before saving.carry_out(its_message, its_order, _) {
     identical(its_message, message) and Message.order returned some(its_order)
   }
 
   // Only not-saved may have changed anything.
-  claim succeeds or fails :not_saved or save never called or save returned false
+  claim succeeds
+    or fails :not_saved
+    or saving.carry_out never called
+    or saving.carry_out returned false
 
-  earlier = database.state().receipts.time_of(message.fingerprint)
+  earlier = Saved.state().receipts.time_of(message.fingerprint)
   if earlier is some(then) and receipts.is_recent(then, Clock.now()) { return }
 
   order = message.order(household.timed_categories) else return
   if is_sure_to_lack_limit(household.home, message.child, order) { fail :no_limit }
-  had_limit = save(household.home, message, order, earlier) catch e {
-    Log.line("couldn't save a parent's change: {e}")
+  had_limit = {
+    slots.try_run(waiting_orders, "parents", () => saving.carry_out(message, order, earlier))
+      else fail DiskIsBehind {}
+  } catch e {
+    saving.log("couldn't save a parent's change: {e}")
     fail :not_saved
   }
 
@@ -89,8 +98,8 @@ fn is_sure_to_lack_limit(home: Zone, child: Child, order: Order) -> Bool {
   })
 }
 
-// Returns what `carry_out` did.
-fn save(home: Zone, message: Message, order: Order, earlier: Moment?) -> Bool {
+// Returns what `carry_out` did, once that's on disk. This runs on the core that saves.
+pub fn save(home: Zone, message: Message, order: Order, earlier: Moment?) -> Bool {
   claim if succeeds {
     saved_state.Database.change returned _ and carry_out returned result
   }
@@ -103,16 +112,14 @@ fn save(home: Zone, message: Message, order: Order, earlier: Moment?) -> Bool {
       and its_earlier == earlier
   }
 
-  slots.try_run(waiting_orders, "parents", () => {
-    database.change(rules.no_caller(), (state, _) => {
-      // What the store saves is what `carry_out` left.
-      claim any carry_out(left, _, _, _, _, now) returned given {
-        given == result and identical(left, state) and Clock.now returned now
-      }
+  database.change(rules.no_caller(), (state, _) => {
+    // What the store saves is what `carry_out` left.
+    claim any carry_out(left, _, _, _, _, now) returned given {
+      given == result and identical(left, state) and Clock.now returned now
+    }
 
-      carry_out(edit state, home, message, order, earlier, Clock.now())
-    })
-  }) else fail DiskIsBehind {}
+    carry_out(edit state, home, message, order, earlier, Clock.now())
+  })
 }
 
 // `earlier` is the saved receipt that these words had when they arrived. Any other is from a copy
@@ -181,7 +188,7 @@ fn show_day(id: Id, household: Household, child: Child) -> Text {
     }
   }
 
-  saved = database.state()
+  saved = Saved.state()
   now = Clock.now()
   today = WallClock.at(household.home, now).date
   usage = saved.usage(child.name, today)
