@@ -24,7 +24,7 @@
 - A minute that runs over midnight is charged to the day that it began in.
 - A question with the wrong key, or with too many words, gets an `ERROR` even if it's about an always-open site. A device name that isn't valid gets one only for other sites.
 - Times in a reply are rounded down, so in a paid minute's or a permission's last second, or after a very slow save, a yes has 0 seconds of reuse.
-- If a new minute can't be saved, or 1,024 of that child's questions are already waiting for the disk (which takes about 20 MB), the reply is `ERROR not-saved`. The same goes if bedtime begins, or the allowance ends, during the save. A save that failed or came too late may still have charged its one minute.
+- If a new minute can't be saved, or 1,024 of that child's questions are already waiting for the disk (which takes about 30 MB), the reply is `ERROR not-saved`. The same goes if bedtime begins, or the allowance ends, during the save. A save that failed or came too late may still have charged its one minute.
 - While the disk hangs, questions wait uncharged, and are decided when it's back. So however long it hangs, a child loses at most the one minute that was being saved, and may then start another.
 - Lowering an allowance takes effect on the minutes already used today. Usage and gifts are kept under the child's and the category's names, so renaming either starts its day afresh. Renaming a child also ends their pause.
 - If the server's clock is set back to before the running minute began, the next request starts another. A minute is a stretch of the clock's time, so if the clock is set back into the latest one, that part of it is free again.

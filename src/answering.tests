@@ -35,7 +35,7 @@ fn ask(edit state: State, visit: Visit, now: Int) -> Verdict {
 
   site = Site.read(visit.site) else panic("that isn't a site")
   :limited(activity) = lists.look_up(site) else panic("no site is always open")
-  child = Child { name: "Maya", usual: limits, weekend: limits }
+  child = Child { name: "Maya", usual: Frozen.of(limits), weekend: Frozen.of(limits) }
   with Clock = FakeClock { ms: now * 1000, frozen: true } {
     charge(edit state, Zone.new_utc(), child, activity).verdict
   }

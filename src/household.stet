@@ -19,8 +19,9 @@ test "a device may be named by its address or its host name" {
   expect Device.read(name) is some(device) and Text(device) == name.lower_ascii()
 }
 
-// `weekend` is complete: it has the usual limits wherever the rules' weekend leaves one out.
-pub data Child { name: Text, usual: Limits, weekend: Limits }
+// `weekend` is complete: it has the usual limits wherever the rules' weekend leaves one out. The
+// limits are shared, since each question that waits for the disk has a copy of its child.
+pub data Child { name: Text, usual: Frozen<Limits>, weekend: Frozen<Limits> }
 
 const saturday = 6  // Weekdays count from 1 for Monday.
 
@@ -28,9 +29,9 @@ const saturday = 6  // Weekdays count from 1 for Monday.
 pub fn Child.limits_on(self, date: time.Date) -> read Limits {
   // 3 January 1970 was a Saturday.
   spec is_weekend = (time.epoch_day(date) - 2).floor_mod(7) < 2
-  claim identical(result, if is_weekend { @weekend } else { @usual })
+  claim identical(result, if is_weekend { @weekend.value } else { @usual.value })
 
-  if date.weekday() >= saturday { @weekend } else { @usual }
+  if date.weekday() >= saturday { @weekend.value } else { @usual.value }
 }
 
 pub type Owner = child(Child) | unrestricted

@@ -464,7 +464,12 @@ test "data from before there were gifts still opens, and takes one" {
 // Midnight may strike between a gift's arrival and its change, so this calls the change directly.
 test "a gift goes by the limits of the day on which it's made" {
   usual = Limits { bedtime: Hours { from: 7200, until: 25_200 }, daily: none, categories: Map() }
-  child = Child { name: "Leo", usual, weekend: Limits { ..usual, daily: 30 } }
+  child = Child {
+    name: "Leo",
+    usual: Frozen.of(usual),
+    weekend: Frozen.of(Limits { ..usual, daily: 30 }),
+  }
+
   message = Message { verb: :give, child, details: [], fingerprint: [0; 32] }
   (day, has_limit) = each((15, false), (16, true), (17, true), (18, false))
   date = time.Date { year: 2027, month: 1, day }

@@ -156,7 +156,7 @@ fn ChildEntry.to_child(self, categories: [CategoryEntry]) -> Child {
 
   var weekend = Limits { ..usual, daily: changes.daily_minutes else usual.daily }
   for name, minutes in changes.category_minutes { weekend.categories[name] = minutes }
-  Child { name: @name, usual, weekend }
+  Child { name: @name, usual: Frozen.of(usual), weekend: Frozen.of(weekend) }
 }
 
 fn check_timed(minutes: Map<Text, Allowance>, categories: [CategoryEntry]) {
