@@ -88,6 +88,8 @@ test "a day of gifts, pauses and repeats, then a weekend, and then some bad days
       start([])
       fail_a_sync_and_hang_the_next()
       hang_a_save()
+      stay_up_into_a_day_with_no_minutes()
+      stay_up_into_other_limits()
     },
   )
 }
@@ -293,4 +295,46 @@ fn hang_a_save() {
   expect exchange("tuesday", "", 2s) is some(reply) and reply.starts_with("YES 1 ")
   expect send("16:00:10", "STATUS 37 pk Maya", day: 26)
     == "OK 37 paused=0 total=1/120 games=1/45 video=0/60"
+}
+
+// Maya's bedtime is after midnight, and the example's rules have these other changes.
+fn restart_with_late_bedtime(changes: [(Str, Str)] = []) {
+  var late = example.utf8_lossy().replace("20:30-07:00", "02:00-07:00")
+  for (piece, replacement) in changes { late = late.replace(piece, replacement) }
+  restart_with(late)
+}
+
+fn ask_at(date_and_time: Str, site: Str) -> Text {
+  send_at(date_and_time, "ASK 1 rk {maya} {site}")
+}
+
+fn stay_up_into_a_day_with_no_minutes() {
+  restart_with_late_bedtime([(`"daily_minutes": 120`, `"daily_minutes": 0`)])
+  expect ask_at("2027-01-31T23:50:00", "example.com")
+    == "YES 1 600 60 daily-left You have 10 minutes left today."
+  for site in ["pool.ntp.org", "example.com"] {
+    expect ask_at("2027-01-31T23:59:50", site)
+      == "YES 1 10 10 daily-left You have less than a minute left today."
+  }
+
+  expect ask_at("2027-02-01T00:00:05", "example.com")
+    == "YES 1 45 45 daily-left You have less than a minute left today."
+  expect ask_at("2027-02-01T00:00:50", "example.com").starts_with("NO 1 0 60 daily-used-up ")
+}
+
+fn stay_up_into_other_limits() {
+  restart_with_late_bedtime([
+    (`"daily_minutes": 120,`, ""),
+    (`"daily_minutes": 180, "category_minutes": {"games": 90}`, `"daily_minutes": 30`),
+  ])
+  expect ask_at("2027-02-05T23:50:00", "example.com")
+    == "YES 1 2400 60 daily-left You have 40 minutes left today."
+
+  restart_with_late_bedtime()
+  expect ask_at("2027-02-07T23:50:00", "roblox.com")
+    == "YES 1 3300 60 category-left You have 55 minutes left for games today."
+  expect ask_at("2027-02-07T23:51:00", "example.com")
+    == "YES 1 7740 60 until-bedtime This is open until bedtime, at 02:00."
+  expect ask_at("2027-02-12T23:50:00", "roblox.com")
+    == "YES 1 2700 60 category-left You have 45 minutes left for games today."
 }

@@ -106,13 +106,10 @@ test "a refusal on Friday isn't reused into the weekend" {
 }
 
 test "when midnight brings a lower limit, only the minute that's running outlasts it" {
-  (eve, device, site, late_answer) = each(
-    (sunday, "tablet", "roblox.com", "YES 1 119 59 category-left "),
-    (friday, "phone", "youtube.com", "YES 1 7219 59 until-bedtime "),
-  )
+  (eve, device, site) = each((sunday, "tablet", "roblox.com"), (friday, "phone", "youtube.com"))
   with_server(() => {
     set_clock(eve, "23:59:40")
-    expect ask(device, site).starts_with(late_answer)
+    expect ask(device, site).starts_with("YES 1 19 19 category-left ")
     set_clock(eve + 1, "00:00:10")
     expect ask(device, site).starts_with("YES 1 29 29 category-left ")
     set_clock(eve + 1, "00:00:40")
