@@ -119,3 +119,43 @@ test "a child on two devices gets exactly the allowance" {
 
   expect seconds_online == minutes * 60
 }
+
+type FewMinutes = Int where 0 <= it <= 3
+type Lead = Int where 1 <= it <= 200
+
+data Day { daily: FewMinutes?, games: FewMinutes? }
+
+fn Day.limits(self) -> Frozen<Limits> {
+  var limits = Limits { bedtime, daily: none, categories: Map() }
+  if @daily is some(minutes) { limits.daily = minutes }
+  if @games is some(minutes) { limits.categories["games"] = minutes }
+  Frozen.of(limits)
+}
+
+// Returns the verdict as it's sent, after a save that takes no time.
+fn play(edit state: State, child: Child, is_chatter: Bool, now: Int) -> Verdict {
+  activity = Activity { category: Category { name: "games" }, is_background: is_chatter }
+  with Clock = FakeClock { ms: now * 1000, frozen: true } {
+    decided = charge(edit state, Zone.new_utc(), child, activity)
+    as_of_now(state, Zone.new_utc(), child, decided)
+  }
+}
+
+// The first Saturday of 1970 began two days in.
+test "whatever tomorrow's limits are, a child can use all the time that they were promised" (
+  friday: Day,
+  saturday: Day,
+  to_midnight: Lead,
+  is_chatter: Bool,
+) {
+  child = Child { name: "Maya", usual: friday.limits(), weekend: saturday.limits() }
+  var state = State(), now = 2 * 86_400 - to_midnight
+  promised = play(edit state, child, is_chatter, now)
+  ends = now + (promised.time_left else panic("bedtime limits the time"))
+  if allows(promised.reason) { expect now + promised.reuse <= ends }
+
+  while now < ends {
+    expect allows(play(edit state, child, false, now).reason)
+    now += 1
+  }
+}

@@ -123,6 +123,8 @@ fn Model.seconds_paid(self, kid: Kid, count: Count, now: Int) -> Int {
   if latest.start <= now < latest.start + 60 { latest.start + 60 - now } else { 0 }
 }
 
+fn seconds_to_midnight(now: Int) -> Int { seconds_until(now, then => day_of(then) != day_of(now)) }
+
 fn limit_of(kid: Kid, count: Count, now: Int) -> Int? {
   if is_weekend(now) and weekend_limit(kid, count) is some(minutes) { return minutes }
   match count {
@@ -146,8 +148,17 @@ fn Model.seconds_allowed(self, kid: Kid, count: Count, now: Int) -> Int? {
   spent = @used(kid, count, now) * 60 - @seconds_paid(kid, count, now)
   plain = (try limit_of(kid, count, now)) * 60 - spent
   raised = (try @raised_limit(kid, count, now)) * 60 - spent
-  to_midnight = seconds_until(now, then => day_of(then) != day_of(now))
+  to_midnight = seconds_to_midnight(now)
   if raised <= to_midnight { raised } else { max(plain, to_midnight) }
+}
+
+// This is never more than the time until midnight plus tomorrow's limit.
+fn Model.seconds_promised(self, kid: Kid, count: Count, now: Int) -> Int? {
+  today = @seconds_allowed(kid, count, now)
+  to_midnight = seconds_to_midnight(now)
+  tomorrow = limit_of(kid, count, now + to_midnight) else return today
+  at_most = to_midnight + tomorrow * 60
+  min(today else at_most, at_most)
 }
 
 fn Model.seconds_paused(self, kid: Kid, now: Int) -> Int {
@@ -209,7 +220,7 @@ fn Model.ask(edit self, gadget: Gadget, visit: Visit, now: Int) -> Text {
   if visit.category is some(category) { counts.push(category) }
   for count in counts {
     limit = if count is :daily { "daily" } else { "category" }
-    allowed = @seconds_allowed(kid, count, now) else continue
+    allowed = @seconds_promised(kid, count, now) else continue
     if allowed == 0 {
       // A change of the clocks could change the date, so a refusal stops at one too.
       lasts = seconds_until(now, then => day_of(then) != day_of(now) or is_clock_change(then))

@@ -310,8 +310,8 @@ pub proof fn a_reused_refusal_is_still_right(
   }
 }
 
-// However much lower tomorrow's allowances are, a router that reuses a yes for real use past
-// midnight lets through nothing that the new day would refuse.
+// However much lower tomorrow's allowances are, a router that reuses a yes past midnight lets
+// through nothing that the new day would refuse.
 pub proof fn a_reused_yes_is_still_right_tomorrow(
   limits: Limits,
   activity: Activity,
@@ -324,7 +324,8 @@ pub proof fn a_reused_yes_is_still_right_tomorrow(
   spec wait = Int(later_clock.unix_time) - Int(clock.unix_time)
 
   require wait >= 0 and later_clock.second == clock.second_after(wait)
-  require later_limits.bedtime == limits.bedtime and not activity.is_background
+  require later_limits.bedtime == limits.bedtime
+  require not activity.is_background or not clock.is_today_after(wait)
 
   claim if decide(limits, activity, usage, clock) returns first
       and later_usage.is_carried_over_from(first.usage)
