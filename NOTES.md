@@ -2,14 +2,13 @@
 
 ## Open questions
 - **Is it enough that the log mustn't go straight to a file on the bad disk?** Stet's runtime writes its own warnings, such as that a write failed, to standard error from any core, and a program can't redirect them. So with `2> file` on a disk that both fails and hangs, always-open sites can still wait. A pipe or systemd's journal is never waited for, and README.md says to use one.
-- **Should `seconds-left` stop at midnight when tomorrow's limit is lower?** It doesn't, since answers are worked out as before, from that day's numbers. So late on Sunday, a child whose bedtime is after midnight may be told of more time than Monday will give. They can't use it: the router has to ask again when the running minute ends, and then gets Monday's answer. A yes for background chatter, which is free, may be reused for up to 59 seconds of the new day.
 
 ## Rules that must always hold
 1. A site on the always-open list is never blocked, however the disk fails.
 2. A minute is charged to a child only once, however many devices and requests it had.
 3. A refused request costs nothing, and neither does background chatter.
 4. No permission outlasts bedtime. Only always-open sites and night-only downloads work then.
-5. No permission outlasts the remaining allowance, and a restart gives no time back. A gift is part of the allowance until midnight.
+5. No permission outlasts the remaining allowance, even over midnight, and a restart gives no time back. A gift is part of the allowance until midnight.
 6. A child who has time left, outside bedtime and any pause, isn't refused a site that the time is for.
 7. A site counts toward the most specific category that covers it.
 8. Only the parent's key can give time, pause, resume or show a child's day.
@@ -25,6 +24,7 @@
 - A question with the wrong key, or with too many words, gets an `ERROR` even if it's about an always-open site. A device name that isn't valid gets one only for other sites.
 - Times in a reply are rounded down, so in a paid minute's or a permission's last second, or after a very slow save, a yes has 0 seconds of reuse.
 - If a new minute can't be saved, or 1,024 of that child's questions are already waiting for the disk (which takes about 30 MB), the reply is `ERROR not-saved`. The same goes if bedtime begins, or the allowance ends, during the save. A save that failed or came too late may still have charged its one minute.
+- If a save runs past midnight and past the end that tomorrow's limit set, the question gets the rest of its minute. If that's over too, it gets `ERROR not-saved`.
 - While the disk hangs, questions wait uncharged, and are decided when it's back. So however long it hangs, a child loses at most the one minute that was being saved, and may then start another.
 - Lowering an allowance takes effect on the minutes already used today. Usage and gifts are kept under the child's and the category's names, so renaming either starts its day afresh. Renaming a child also ends their pause.
 - If the server's clock is set back to before the running minute began, the next request starts another. A minute is a stretch of the clock's time, so if the clock is set back into the latest one, that part of it is free again.
@@ -49,7 +49,7 @@
 - The server exits if its data is damaged or its syncs fail as it starts, so even always-open sites then get no reply.
 - A name that isn't valid, such as `*.wikipedia.org`, gets `ERROR bad-site`, on an adult's device too.
 - Wrong keys aren't slowed down. A device that can reach the port can try over 200,000 a second, so a key has to be long and random.
-- `seconds-left` doesn't count tomorrow's allowance.
+- `seconds-left` doesn't count on tomorrow's allowance, but is never more than the time until midnight plus tomorrow's limit in the rules. Reuse is never longer than that, for chatter too.
 - Bedtime follows the clock when the clocks go back, so one that begins at 01:30 in London lifts for half an hour on that night.
 - A site that's both background and in a category is background, so it's never charged.
 - An empty `PARENT_KEY` is a key that isn't one word, so the server refuses to start.

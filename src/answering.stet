@@ -138,9 +138,10 @@ fn answer_child(home: Zone, child: Child, activity: Activity) -> Verdict {
       and any Saved.state() returned saved { identical(state, saved.value) }
   }
 
-  claim before as_of_now(state, its_home, who, _) {
+  claim before as_of_now(state, its_home, who, what, _) {
     identical(its_home, home)
       and identical(who, child)
+      and what == activity
       and last Saved.state() returned saved
       and identical(state, saved.value)
   }
@@ -149,7 +150,7 @@ fn answer_child(home: Zone, child: Child, activity: Activity) -> Verdict {
 
   // The answer is a decision that costs nothing, or else one whose cost has been saved.
   claim if succeeds {
-    decide_if_free returned some(result) or any as_of_now(_, _, _, decided) returned sent {
+    decide_if_free returned some(result) or any as_of_now(_, _, _, _, decided) returned sent {
       sent == result and saving.charge returned decided
     }
   }
@@ -168,7 +169,7 @@ fn answer_child(home: Zone, child: Child, activity: Activity) -> Verdict {
 
   charged = slots.try_run(waiting_saves, child.name, () => saving.charge(child, activity))
     else fail DiskIsBehind {}
-  as_of_now(Saved.state(), home, child, charged)
+  as_of_now(Saved.state(), home, child, activity, charged)
 }
 
 // Returns what `charge` decided, once that's on disk. This runs on the core that saves.
@@ -218,7 +219,8 @@ fn decide_if_free(state: State, home: Zone, child: Child, activity: Activity) ->
     if state.pause_at(child.name, at) is some(pause) {
       result == some(pause.refusal(home, at))
     } else if is_free {
-      due.usage == usage and result == some(due.verdict.as_sent(at, at))
+      due.usage == usage
+        and result == some(promise(due.verdict, child, activity, clock).as_sent(at, at))
     } else {
       result is none
     }
@@ -233,7 +235,13 @@ fn decide_if_free(state: State, home: Zone, child: Child, activity: Activity) ->
   real_use = Activity { ..activity, is_background: false }
   if policy.decide(limits, real_use, usage, clock).usage != usage { return none }
 
-  policy.decide(limits, activity, usage, clock).verdict.as_sent(at, at)
+  today = policy.decide(limits, activity, usage, clock).verdict
+  promise(today, child, activity, clock).as_sent(at, at)
+}
+
+// Today's limits decide who gets a yes, but it promises no more than tomorrow's will give.
+fn promise(today: Verdict, child: Child, activity: Activity, clock: WallClock) -> Verdict {
+  policy.cut_to_tomorrow(today, child.limits_on_day_after(clock.date), activity, clock)
 }
 
 // This decides afresh, since another of the child's devices may have started the minute meanwhile.
@@ -273,14 +281,29 @@ fn charge(edit state: State, home: Zone, child: Child, activity: Activity) -> De
 
 // Returns what's left of a verdict after the wait for the disk. A pause may have been saved along
 // with it, and its OK may already have gone, so `state` has to be what's saved now.
-fn as_of_now(state: State, home: Zone, child: Child, decided: Decided) -> Verdict {
+fn as_of_now(
+  state: State,
+  home: Zone,
+  child: Child,
+  activity: Activity,
+  decided: Decided,
+) -> Verdict {
+  spec due = promise(decided.verdict, child, activity, WallClock.at(home, decided.at))
   claim any Clock.now() returned now {
     if state.pause_at(child.name, now) is some(pause) {
       if decided.was_charged { fails } else { succeeds and result == pause.refusal(home, now) }
     } else if decided.verdict.is_over(decided.at, now) {
       fails
+    } else if due.is_over(decided.at, now) {
+      any decide_if_free() returned afresh {
+        if afresh is some(rest) and allows(rest.reason) {
+          succeeds and result == rest
+        } else {
+          fails
+        }
+      }
     } else {
-      succeeds and result == decided.verdict.as_sent(decided.at, now)
+      succeeds and result == due.as_sent(decided.at, now)
     }
   }
 
@@ -291,9 +314,18 @@ fn as_of_now(state: State, home: Zone, child: Child, decided: Decided) -> Verdic
   }
 
   waited = now.seconds() - decided.at.seconds()
-  if allows(decided.verdict.reason) and decided.verdict.time_left is some(left) and waited >= left {
-    fail DiskIsBehind {}
+  if has_run_out(decided.verdict, waited) { fail DiskIsBehind {} }
+  promised = promise(decided.verdict, child, activity, WallClock.at(home, decided.at))
+  if not has_run_out(promised, waited) { return promised.as_sent(decided.at, now) }
+
+  // Midnight has brought a lower limit, but a minute that's still running stays paid for.
+  if decide_if_free(state, home, child, activity) is some(rest) and allows(rest.reason) {
+    return rest
   }
 
-  decided.verdict.as_sent(decided.at, now)
+  fail DiskIsBehind {}
+}
+
+fn has_run_out(given: Verdict, waited: Int) -> Bool {
+  allows(given.reason) and given.time_left is some(left) and waited >= left
 }

@@ -137,7 +137,7 @@ fn play(edit state: State, child: Child, is_chatter: Bool, now: Int) -> Verdict 
   activity = Activity { category: Category { name: "games" }, is_background: is_chatter }
   with Clock = FakeClock { ms: now * 1000, frozen: true } {
     decided = charge(edit state, Zone.new_utc(), child, activity)
-    as_of_now(state, Zone.new_utc(), child, decided)
+    as_of_now(state, Zone.new_utc(), child, activity, decided)
   }
 }
 

@@ -23,15 +23,30 @@ test "a device may be named by its address or its host name" {
 // limits are shared, since each question that waits for the disk has a copy of its child.
 pub data Child { name: Text, usual: Frozen<Limits>, weekend: Frozen<Limits> }
 
-const saturday = 6  // Weekdays count from 1 for Monday.
+// Weekdays count from 1 for Monday.
+const friday = 5
+const saturday = 6
+
+// `day` counts from 1 January 1970, and the 3rd was a Saturday.
+spec fn is_weekend(day: Int) -> Bool { (day - 2).floor_mod(7) < 2 }
 
 // `date` is the household's.
 pub fn Child.limits_on(self, date: time.Date) -> read Limits {
-  // 3 January 1970 was a Saturday.
-  spec is_weekend = (time.epoch_day(date) - 2).floor_mod(7) < 2
-  claim identical(result, if is_weekend { @weekend.value } else { @usual.value })
+  claim identical(
+    result,
+    if is_weekend(time.epoch_day(date)) { @weekend.value } else { @usual.value },
+  )
 
   if date.weekday() >= saturday { @weekend.value } else { @usual.value }
+}
+
+pub fn Child.limits_on_day_after(self, date: time.Date) -> read Limits {
+  claim identical(
+    result,
+    if is_weekend(time.epoch_day(date) + 1) { @weekend.value } else { @usual.value },
+  )
+
+  if friday <= date.weekday() <= saturday { @weekend.value } else { @usual.value }
 }
 
 pub type Owner = child(Child) | unrestricted

@@ -238,6 +238,68 @@ fn refuse(take reason: Reason, usage: Usage, lasts: Size) -> Decision {
   Decision { verdict: verdict.refusal(reason, min(max_reuse, lasts)), usage }
 }
 
+// The seconds until midnight, plus a limit of tomorrow's.
+spec fn reach(limit: Allowance?, clock: WallClock) -> Int? {
+  if limit is some(minutes) { some(clock.seconds_left_today() + minutes * 60) } else { none }
+}
+
+// Shortens a yes that `decide` gave by today's limits, wherever tomorrow's would end it sooner.
+pub fn cut_to_tomorrow(
+  today: Verdict,
+  tomorrow: Limits,
+  activity: Activity,
+  clock: WallClock,
+) -> Verdict {
+  claim allows(result.reason) == allows(today.reason)
+
+  // It ends with the first of these, and a tie goes to bedtime, then the total, then the category.
+  spec daily = reach(tomorrow.daily, clock)
+  spec category = if activity.category is some(it) {
+    reach(tomorrow.categories.get(it.name), clock)
+  } else {
+    none
+  }
+
+  claim if today.reason is :until_bedtime(_) | :daily_left | :category_left(_)
+      and today.time_left is some(was) {
+    result.time_left is some(left)
+      and left == min(was, min(daily else was, category else was))
+      and result.reuse == min(today.reuse, left)
+      and if left == was and today.reason is not :category_left(_) {
+        result.reason == today.reason
+      } else if daily == some(left) {
+        result.reason is :daily_left
+      } else if left == was {
+        result.reason == today.reason
+      } else {
+        result.reason is :category_left(name) and activity.category?.name == some(name)
+      }
+  } else {
+    result == today
+  }
+
+  if today.reason is not (:until_bedtime(_) | :daily_left | :category_left(_)) { return today }
+  var reason = copy today.reason, time_left = today.time_left else return today
+  to_midnight = clock.seconds_left_today()
+  if tomorrow.daily is some(minutes) {
+    ends = to_midnight + minutes * 60
+    if ends < time_left or (ends == time_left and reason is :category_left(_)) {
+      reason = :daily_left
+      time_left = ends
+    }
+  }
+
+  if activity.category?.name is some(name) and tomorrow.categories.get(name) is some(minutes) {
+    ends = to_midnight + minutes * 60
+    if ends < time_left {
+      reason = :category_left(name)
+      time_left = ends
+    }
+  }
+
+  Verdict { reason, time_left, reuse: min(today.reuse, time_left) }
+}
+
 // Two requests less than 60 seconds apart never add two minutes to the child's total, whatever
 // they're for and whichever devices they came from. This is here only to be proved.
 pub fn a_minute_is_charged_once(
@@ -329,7 +391,29 @@ pub proof fn a_reused_yes_is_still_right_tomorrow(
 
   claim if decide(limits, activity, usage, clock) returns first
       and later_usage.is_carried_over_from(first.usage)
+      and cut_to_tomorrow(first.verdict, later_limits, activity, clock) returns sent
       and decide(later_limits, activity, later_usage, later_clock) returns later {
-    not allows(first.verdict.reason) or wait >= first.verdict.reuse or allows(later.verdict.reason)
+    not allows(sent.reason) or wait >= sent.reuse or allows(later.verdict.reason)
+  }
+}
+
+// Whether any minute that's left over from yesterday ends today.
+spec fn has_no_day_long_minute(used: Meter, clock: WallClock) -> Bool {
+  used.minutes > 0 or used.paid_seconds(clock.unix_time) <= clock.seconds_left_today()
+}
+
+// A child who has the same limits tomorrow, as one with no weekend does, gets today's verdict.
+pub proof fn the_same_limits_cut_nothing(
+  limits: Limits,
+  activity: Activity,
+  usage: Usage,
+  clock: WallClock,
+) {
+  require has_no_day_long_minute(usage.total, clock)
+  require every name: Text { has_no_day_long_minute(usage.meter_for(name), clock) }
+
+  claim if decide(limits, activity, usage, clock) returns today
+      and cut_to_tomorrow(today.verdict, limits, activity, clock) returns sent {
+    sent == today.verdict
   }
 }

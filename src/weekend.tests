@@ -117,6 +117,20 @@ test "when midnight brings a lower limit, only the minute that's running outlast
   })
 }
 
+test "a minute that's saved across midnight gets its yes for as long as it's still running" {
+  (save_takes, reply) = each((20s, "YES 1 39 39 category-left "), (70s, "ERROR 1 not-saved"))
+  with_server(() => {
+    set_clock(sunday, "23:59:50")
+    expect ask("phone", "a.org").starts_with("YES")
+    set_disk_fault(:slow(save_takes))
+    expect ask("tablet", "roblox.com") == ""
+    wait(save_takes - 5s)
+    set_disk_fault(:ok)
+    wait(30s)
+    expect send("", from: "router").starts_with(reply)
+  })
+}
+
 test "a gift raises the limits that the child has that day" {
   with_server(() => {
     set_clock(friday, "10:00:00")
