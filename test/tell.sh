@@ -39,3 +39,21 @@ expect_told '' PAUSE 38 pk Maya 30
 expect_told 'OK 38 paused=1[78]?? total=0/120' PAUSE 38 pk Maya 30
 expect_told 'OK 39 paused=0 total=0/120' RESUME 39 pk Maya
 expect_told 'ERROR 40 unknown-child' GIVE 40 pk maya 15
+
+# However late an earlier reply is, each message prints its own or nothing. They all have the same
+# id, so only the child's limit tells the replies apart.
+n=0
+expect_own_reply() { n=$((n + 1)); expect_told "OK 1 paused=0 total=0/$n" STATUS 1 pk child$n; }
+expect_nothing() { n=$((n + 1)); expect_told '' STATUS 1 pk child$n; }
+
+hold_replies_for 2   # It's slow, but in time.
+expect_own_reply
+hold_replies_for 7   # It comes before the next message is sent.
+expect_nothing
+wait $!
+expect_own_reply
+hold_replies_for 12  # Two come while a third message is waiting.
+expect_nothing
+expect_nothing
+expect_own_reply
+expect_own_reply
