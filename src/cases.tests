@@ -90,6 +90,9 @@ test "a day of gifts, pauses and repeats, then a weekend, and then some bad days
       hang_a_save()
       stay_up_into_a_day_with_no_minutes()
       stay_up_into_other_limits()
+      restart_with(example.utf8_lossy())
+      correct_a_clock_that_was_a_year_ahead()
+      set_the_clock_back_two_days()
     },
   )
 }
@@ -337,4 +340,27 @@ fn stay_up_into_other_limits() {
     == "YES 1 7740 60 until-bedtime This is open until bedtime, at 02:00."
   expect ask_at("2027-02-12T23:50:00", "roblox.com")
     == "YES 1 2700 60 category-left You have 45 minutes left for games today."
+}
+
+fn correct_a_clock_that_was_a_year_ahead() {
+  (pause, resume) = ("PAUSE 41 pk Maya 30", "RESUME 42 pk Maya")
+  expect send_at("2028-02-15T18:00:00", pause).starts_with("OK 41 paused=1800 ")
+  expect send_at("2028-02-15T18:10:00", resume).starts_with("OK 42 paused=0 ")
+  expect send_at("2027-02-15T18:20:00", pause)
+    == "OK 41 paused=1800 total=0/120 games=0/45 video=0/60"
+  expect ask_at("2027-02-15T18:20:00", "roblox.com").starts_with("NO 1 0 60 paused ")
+  expect send_at("2027-02-15T18:21:00", pause).starts_with("OK 41 paused=1740 ")
+  expect send_at("2027-02-15T18:25:00", resume).starts_with("OK 42 paused=0 ")
+}
+
+fn set_the_clock_back_two_days() {
+  for (date_and_time, allowed) in [
+    ("2027-02-19T18:00:00", 135),
+    ("2027-02-19T17:00:00", 135),
+    ("2027-02-17T19:00:00", 120),
+    ("2027-02-17T17:00:00", 135),
+  ] {
+    expect send_at(date_and_time, "GIVE 43 pk Maya 15")
+      == "OK 43 paused=0 total=0/{allowed} games=0/45 video=0/60"
+  }
 }
