@@ -172,10 +172,17 @@ fn Model.seconds_paused(self, kid: Kid, now: Int) -> Int {
   max(until - now, 0)
 }
 
+// Whatever the clock has shown since, a gift is also a repeat of one that was made for this day.
+fn Model.is_repeat(self, note: Note, now: Int) -> Bool {
+  times = @obeyed.filter(((earlier, _)) => earlier == note).map(((_, at)) => at)
+  (times.last() is some(at) and at - 48 * 3600 <= now < at + 600)
+    or (note.wish is :give(_, _) and times.any(at => day_of(at) == day_of(now) and now < at + 600))
+}
+
 // Returns the whole reply to a parent.
 fn Model.tell(edit self, note: Note, now: Int) -> Text {
   kid = note.kid
-  if not @obeyed.any(((earlier, at)) => earlier == note and now < at + 600) {
+  if not @is_repeat(note, now) {
     if note.wish is :give(minutes, category) {
       counts = Count.all.filter(
         it => (it is :daily or category == it) and limit_of(kid, it, now) is not none
@@ -302,17 +309,24 @@ fn next_note(edit rng: random.Rng) -> Note {
   Note { id: rng.below(2), kid: Kid.all[rng.below(2)], wish }
 }
 
-// Asks random questions from the Saturday evening before a clock change, and returns the replies'
-// codes.
-fn compare(seed: u64, clock_change: Int, questions: Int, has_parent: Bool = false) -> Set<Text> {
-  var rng = random.new(seed), model = Model {}, now = clock_change - 5 * 3600, codes = Set<Text>()
+fn with_server(program: concurrent fn() -> u8, scene: fn()) {
   scenarios.run(
-    () => if has_parent { main_at_a_tenth_past() } else { main.main() },
+    program,
     settings: [
       "ROUTER_KEY=sesame", "PARENT_KEY=mellon", "--listen", "127.0.0.1:8090", "--rules",
       "rules.json",
     ],
     files: [("rules.json", rules)],
+    scene,
+  )
+}
+
+// Asks random questions from the Saturday evening before a clock change, and returns the replies'
+// codes.
+fn compare(seed: u64, clock_change: Int, questions: Int, has_parent: Bool = false) -> Set<Text> {
+  var rng = random.new(seed), model = Model {}, now = clock_change - 5 * 3600, codes = Set<Text>()
+  with_server(
+    () => if has_parent { main_at_a_tenth_past() } else { main.main() },
     () => for _ in 0..questions {
       if rng.below(25) == 0 {
         if rng.below(2) == 0 { kill() } else { power_loss() }
@@ -352,4 +366,30 @@ test "with a parent's messages, the server still agrees with the model" (
 
 test "a long comparison with a parent meets the twelfth code too" {
   expect compare(1, each(spring, autumn), 1500, has_parent: true).size == 12
+}
+
+table Jump        | seconds: Int {
+  no_time         | 0
+  second          | 1
+  almost_ten      | 599
+  ten_minutes     | 600
+  two_days        | 48 * 3600
+  beyond_two_days | 48 * 3600 + 1
+  months          | 100 * 86_400
+}
+
+// The clock is set to before or after one moment, so it often comes back to where it was.
+test "however the clock jumps, the model agrees on which copies of a message are repeats" (
+  jumps: [(Jump, Bool); 12],
+  is_gift: Bool,
+) {
+  note = Note { id: 1, kid: :ida, wish: if is_gift { :give(1, none) } else { :pause(30) } }
+  var model = Model {}
+  with_server(
+    main_at_a_tenth_past,
+    () => for (jump, is_back) in jumps {
+      now = autumn + 9 * 3600 + if is_back { -jump.seconds } else { jump.seconds }
+      expect send(note.datagram(), now) == model.tell(note, now)
+    },
+  )
 }

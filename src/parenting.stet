@@ -136,8 +136,9 @@ fn carry_out(
   spec who = message.child.name
   spec today = WallClock.at(home, now).date
   spec receipt = (old state).receipts.time_of(message.fingerprint)
-  spec is_repeat =
-    receipt is some(then) and (now.micros() < then.micros() + 600_000_000 or receipt != earlier)
+  spec is_repeat = receipt is some(then)
+    and not receipts.is_days_ahead(then, now)
+    and (now.micros() < then.micros() + 600_000_000 or receipt != earlier)
 
   // A repeat changes nothing, and nor does a gift with no limit to raise today. Anything else is
   // remembered, and done to that child alone.

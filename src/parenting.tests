@@ -228,6 +228,23 @@ test "a repeat has the same id and words, whatever its spacing and whatever came
   })
 }
 
+type Weekday = Int where 11 <= it <= 15
+
+// All of this takes two minutes, though the date keeps changing.
+test "however the date jumps and whatever comes between, a repeated gift counts once on each day" (
+  steps: [(Weekday, Bool); 12],
+) {
+  with_server(
+    () => for i, (day, is_gift) in steps {
+      set_clock("10:0{i / 6}:{i % 6}0", day)
+      message = if is_gift { "GIVE 1 mellon Maya 5" } else { "RESUME {i} mellon Leo" }
+      expect send(message).starts_with("OK")
+      today = day_of("Maya")
+      expect today.contains(" total=0/10 ") or today.contains(" total=0/15 ")
+    }
+  )
+}
+
 test "a repeat gets OK even if its limit has since left the rules" {
   with_server(() => {
     expect send("GIVE 1 mellon Maya 5").starts_with("OK")

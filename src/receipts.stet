@@ -28,7 +28,16 @@ pub Receipts is store.Tables
 pub fn Receipts.new() -> Receipts { Receipts {} }
 
 // A time in the future is recent too, or setting the clock back would let a gift count twice.
-pub fn is_recent(carried_out: Moment, now: Moment) -> Bool { now - carried_out < repeat_window }
+pub fn is_recent(carried_out: Moment, now: Moment) -> Bool {
+  claim result
+    == (not is_days_ahead(carried_out, now) and now.micros() < carried_out.micros() + 600_000_000)
+
+  now - carried_out < repeat_window
+}
+
+pub spec fn is_days_ahead(carried_out: Moment, now: Moment) -> Bool {
+  carried_out.micros() > now.micros() + 48 * 3600 * 1_000_000
+}
 
 pub fn Receipts.time_of(self, fingerprint: Fingerprint) -> Moment? { @rows.get(fingerprint)?.at }
 
