@@ -12,7 +12,7 @@
 6. A child who has time left, outside bedtime and any pause, isn't refused a site that the time is for.
 7. A site counts toward the most specific category that covers it.
 8. Only the parent's key can give time, pause, resume or show a child's day.
-9. A gift counts once, for that child and that day, however often it's repeated within ten minutes.
+9. A gift counts once, for that child and that day, however often it's repeated within ten minutes, even if the clock jumps to another date and back.
 10. From a pause's `OK` until it ends, that child gets no yes and no charge, while always-open sites stay open.
 11. Weekend minutes are for that child's Saturdays and Sundays alone, and each of the two days has them afresh.
 12. Whatever a weekend leaves out is limited as on any other day.
@@ -30,10 +30,10 @@
 - If the server's clock is set back to before the running minute began, the next request starts another. A minute is a stretch of the clock's time, so if the clock is set back into the latest one, that part of it is free again.
 - Each day keeps its own latest minute, so setting the clock back over midnight can cost one extra minute.
 - While the disk hangs, the log waits too, and keeps only the next 1,024 lines about failed saves.
-- Each day's count of minutes, used and given, is kept for good. Site names and keys are never saved or logged.
+- Each day's count of minutes, used and given, is kept for good, and so is a hash of each gift's words. Site names and keys are never saved or logged.
 - Time zone rules are built into the program, so rebuild it if the country changes its clocks.
 - A parent's minutes are written in digits alone. Spacing doesn't matter to a repeat, but `015` and `15` are different words.
-- A repeat's ten minutes count from when the change was made, before its wait for the disk. A copy that arrives during that wait is a repeat however long the wait is, and so is one that arrives after the clock was set back to before the change. But from 00:10 on Monday, a copy of a gift that's still unsaved gets `no-limit` if only the weekend had its limit.
+- A repeat's ten minutes count from when the change was made, before its wait for the disk. A copy that arrives during that wait is a repeat however long the wait is, and so is one that arrives after the clock was set back to before the change, unless the change is then over 48 hours ahead. But from 00:10 on Monday, a copy of a gift that's still unsaved gets `no-limit` if only the weekend had its limit.
 - Up to 1,024 messages from parents can wait for the disk, and the next gets `ERROR not-saved`.
 - The 1,024 bytes of an `OK` include its newline.
 - A pause ends at a moment on the server's clock, so setting that clock back lengthens it.
@@ -57,3 +57,4 @@
 - A repeat gets `OK` even if the rules have changed so that it would now be `unknown-category` or `no-limit`. If the child is gone, it gets `unknown-child`.
 - If a pause is saved while a question's new minute is being saved, that question gets `ERROR not-saved`, and its minute stays charged. A yes would break rule 10, and a no rule 3.
 - No reply from before midnight stretches a gift past it. But a gifted minute that's running then has been charged, so a question after midnight gets the rest of it.
+- A message isn't a repeat of a change that's dated more than 48 hours ahead of the clock. It's carried out as new, and its ten minutes start afresh.

@@ -9,7 +9,7 @@ import ./household { Child, Household }
 import ./messages { Message, Order }
 import ./pause { Pause }
 import ./protocol { Id, KeyHash, Problem }
-import ./receipts
+import ./receipts { Receipts }
 import ./saving { Saved }
 import ./state { State, database }
 
@@ -57,7 +57,7 @@ pub fn reply_to(household: Household, key_hash: KeyHash?, datagram: [u8]) -> Tex
 fn obey(household: Household, message: Message) fails Problem {
   // Unless the message is a repeat or asks for no change, its order has been saved.
   claim if succeeds {
-    receipts.is_recent returned true
+    Receipts.is_repeat returned true
       or Message.order returned none
       or saving.carry_out returned true
   }
@@ -72,9 +72,12 @@ fn obey(household: Household, message: Message) fails Problem {
     or saving.carry_out never called
     or saving.carry_out returned false
 
-  earlier = Saved.state().receipts.time_of(message.fingerprint)
-  if earlier is some(then) and receipts.is_recent(then, Clock.now()) { return }
+  now = Clock.now()
+  saved = Saved.state()
+  today = WallClock.at(household.home, now).date
+  if saved.receipts.is_repeat(message.fingerprint, today, now) { return }
 
+  earlier = saved.receipts.time_of(message.fingerprint)
   order = message.order(household.timed_categories) else return
   if is_sure_to_lack_limit(household.home, message.child, order) { fail :no_limit }
   had_limit = {
@@ -136,9 +139,13 @@ fn carry_out(
   spec who = message.child.name
   spec today = WallClock.at(home, now).date
   spec receipt = (old state).receipts.time_of(message.fingerprint)
-  spec is_repeat = receipt is some(then)
-    and not receipts.is_days_ahead(then, now)
-    and (now.micros() < then.micros() + 600_000_000 or receipt != earlier)
+  spec todays_gift = (old state).receipts.time_of_gift(message.fingerprint, today)
+  spec is_repeat = (receipt is some(then)
+      and not receipts.is_days_ahead(then, now)
+      and (now.micros() < then.micros() + 600_000_000 or receipt != earlier))
+    or (todays_gift is some(given)
+      and not receipts.is_days_ahead(given, now)
+      and now.micros() < given.micros() + 600_000_000)
 
   // A repeat changes nothing, and nor does a gift with no limit to raise today. Anything else is
   // remembered, and done to that child alone.
@@ -152,6 +159,7 @@ fn carry_out(
       :give(minutes, category) => limits.gift(minutes, category) is some(gift)
         and state.usage(who, today).is_raised_from((old state).usage(who, today), gift)
         and state.differs_only_at(old state, who, today)
+        and state.receipts.time_of_gift(message.fingerprint, today) == some(now)
       :pause(minutes) =>
         state.has_only_new_pause(old state, who, Pause { until: now + 1m * minutes })
       :resume => state.has_only_new_pause(old state, who, none)
@@ -160,18 +168,22 @@ fn carry_out(
 
   // No message makes the server forget another that could still be repeated.
   claim state.receipts.remembers_recent(old state.receipts, now)
+  claim state.receipts.remembers_other_gifts(old state.receipts, message.fingerprint, today)
 
+  date = WallClock.at(home, now).date
+  if state.receipts.is_repeat(message.fingerprint, date, now) { return true }
   if state.receipts.time_of(message.fingerprint) is some(then)
-      and (receipts.is_recent(then, now) or earlier != some(then)) {
+      and earlier != some(then)
+      and receipts.can_be_repeated(then, now) {
     return true
   }
 
   child = message.child.name
   match order {
     :give(minutes, category) => {
-      date = WallClock.at(home, now).date
       gift = message.child.limits_on(date).gift(minutes, category) else return false
       state.record(child, date, state.usage(child, date).after_gift(gift))
+      state.receipts.add_gift(message.fingerprint, date, now)
     }
     :pause(minutes) => state.pause(child, until: now + 1m * minutes)
     :resume => state.resume(child)

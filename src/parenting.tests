@@ -496,3 +496,22 @@ test "a gift goes by the limits of the day on which it's made" {
   expect state.usage("Leo", date).total.given == if has_limit { 5 } else { 0 }
   expect (state.receipts.time_of(message.fingerprint) is not none) == has_limit
 }
+
+test "a copy that waited for a change isn't its repeat if that's then over 48 hours ahead" {
+  limits = Frozen.of(Limits {
+    bedtime: Hours { from: 7200, until: 25_200 },
+    daily: none,
+    categories: Map(),
+  })
+
+  child = Child { name: "Leo", usual: limits, weekend: limits }
+  message = Message { verb: :pause, child, details: [], fingerprint: [0; 32] }
+  (ahead, is_new) = each((48h, false), (48h + 1us, true))
+  now = Moment.epoch()
+  var state = State()
+  for at in [now + ahead, now] {
+    expect carry_out(edit state, Zone.new_utc(), message, :pause(1), none, at)
+  }
+
+  expect state.pause_at("Leo", now)?.until == if is_new { now + 1m } else { now + ahead + 1m }
+}

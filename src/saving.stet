@@ -15,7 +15,7 @@ import ./messages { Message, Order }
 import ./parenting
 import ./state { State, database }
 
-// Both kinds wait in one line, so that a question doesn't overtake a pause.
+// Both kinds wait in one line, so that they reach the store in the order that they came.
 pub type Job = charge(Child, Activity) | carry_out(Message, Order, earlier: Moment?)
 
 pub type Outcome = decided(Decided) | carried_out(Bool) | failed(error.Error)
