@@ -58,3 +58,5 @@
 - If a pause is saved while a question's new minute is being saved, that question gets `ERROR not-saved`, and its minute stays charged. A yes would break rule 10, and a no rule 3.
 - No reply from before midnight stretches a gift past it. But a gifted minute that's running then has been charged, so a question after midnight gets the rest of it.
 - A message isn't a repeat of a change that's dated more than 48 hours ahead of the clock. It's carried out as new, and its ten minutes start afresh.
+- A flood of datagrams, even without the key, can crowd out questions.
+- Losing saved data can give time back and end a pause.
