@@ -1,10 +1,6 @@
 // The tickets' cases, in order, on the real main.
-import time
-import server/scenarios {
-  checkpoint, kill, move_clock, set_disk_fault, start, udp_connect_to, wait, write_bytes,
-  write_file,
-}
-import ./main
+import server/scenarios { checkpoint, kill, set_disk_fault, start, wait, write_file }
+import ./scenes { friday, is_yes, london, monday, saturday, send, set_clock, sunday, utc }
 
 with scenarios
 
@@ -17,39 +13,14 @@ fn rules(mary_jos_limit: Str) -> Text {
   example.utf8_lossy().replace("    }\n  ],", "    },\n{mary_jo}}],")
 }
 
-// The cases happen exactly on the second, which the simulated clock can't be set to.
-data WholeSeconds {}
-
-WholeSeconds is Clock {
-  forward monotonic, monotonic_micros
-
-  fn now(self) -> Moment { Clock.now().round_down(1s) }
+// The cases happen exactly on the second.
+fn with_server(first_rules: Str, scene: fn()) {
+  scenes.with_server(first_rules, keys: ["ROUTER_KEY=rk", "PARENT_KEY=pk"], into_second: 0s, scene)
 }
 
-fn main_on_whole_seconds() -> u8 {
-  with Clock = WholeSeconds {} { main.main() }
-}
-
-fn set_clock(date_and_time: Str) {
-  moment = time.parse("{date_and_time}Z") else panic("that isn't a time")
-  move_clock(moment + 100ms - Clock.now())
-}
-
-// Returns none if no reply comes to the named socket in time.
-fn exchange(from: Str, datagram: Str, patience: Duration) -> Text? {
-  udp_connect_to(from, 8090)
-  reply = write_bytes(from, datagram, patience).bytes().utf8_lossy()
-  if reply == "" { return none }
-  reply.strip_suffix("\n") else panic("a reply is one line")
-}
-
-fn send_at(date_and_time: Str, datagram: Str) -> Text {
-  set_clock(date_and_time)
-  exchange("home", datagram, 5s) else panic("no reply came")
-}
-
-fn send(time_of_day: Str, datagram: Str, day: Int = 11) -> Text {
-  send_at("2027-01-{day}T{time_of_day}", datagram)
+fn send_at(moment: Moment, datagram: Str) -> Text {
+  set_clock(moment)
+  send(datagram)
 }
 
 fn restart() {
@@ -63,104 +34,100 @@ fn restart_with(new_rules: Str) {
 }
 
 test "a day of gifts, pauses and repeats, then a weekend, and then some bad days" {
-  scenarios.run(
-    main_on_whole_seconds,
-    settings: [
-      "ROUTER_KEY=rk", "PARENT_KEY=pk", "--listen", "127.0.0.1:8090", "--rules", "rules.json",
-    ],
-    files: [("rules.json", rules(`, "daily_minutes": 0`))],
-    () => {
-      use_up_games_and_give_more()
-      repeat_the_gift()
-      pause_for_dinner()
-      repeat_a_pause_that_was_resumed()
-      give_just_before_bedtime()
-      give_just_before_midnight()
-      make_mistakes()
-      restart_with(weekend_rules())
-      begin_the_weekend()
-      use_up_saturdays_games()
-      limit_only_the_weekend()
-      end_the_weekend()
-      move_to_auckland()
-      make_mistakes_in_a_weekend()
-      write_file("rules.json", example)
-      start([])
-      fail_a_sync_and_hang_the_next()
-      hang_a_save()
-      stay_up_into_a_day_with_no_minutes()
-      stay_up_into_other_limits()
-      restart_with(example.utf8_lossy())
-      correct_a_clock_that_was_a_year_ahead()
-      set_the_clock_back_two_days()
-    },
-  )
+  with_server(rules(`, "daily_minutes": 0`), () => {
+    use_up_games_and_give_more()
+    repeat_the_gift()
+    pause_for_dinner()
+    repeat_a_pause_that_was_resumed()
+    give_just_before_bedtime()
+    give_just_before_midnight()
+    make_mistakes()
+    restart_with(weekend_rules())
+    begin_the_weekend()
+    use_up_saturdays_games()
+    limit_only_the_weekend()
+    end_the_weekend()
+    move_to_auckland()
+    make_mistakes_in_a_weekend()
+    write_file("rules.json", example)
+    start([])
+    fail_a_sync_and_hang_the_next()
+    hang_a_save()
+    stay_up_into_a_day_with_no_minutes()
+    stay_up_into_other_limits()
+    restart_with(example.utf8_lossy())
+    correct_a_clock_that_was_a_year_ahead()
+    set_the_clock_back_two_days()
+  })
 }
 
 fn use_up_games_and_give_more() {
-  expect send("16:00:00", "ASK 0 rk {maya} roblox.com").starts_with("YES")
-  expect send("16:00:10", "STATUS 1 pk Maya") == "OK 1 paused=0 total=1/120 games=1/45 video=0/60"
+  expect send_at(london("16:00:00"), "ASK 0 rk {maya} roblox.com").starts_with("YES")
+  expect send_at(london("16:00:10"), "STATUS 1 pk Maya")
+    == "OK 1 paused=0 total=1/120 games=1/45 video=0/60"
   for minute in 1..=44 {
-    expect send("16:{minute.zero_pad(2)}:00", "ASK 0 rk {maya} roblox.com").starts_with("YES")
+    expect send_at(london("16:{minute.zero_pad(2)}:00"), "ASK 0 rk {maya} roblox.com")
+      .starts_with("YES")
   }
 
-  expect send("16:45:00", "ASK 0 rk {maya} roblox.com").starts_with("NO 0 0 60 category-used-up ")
-  expect send("17:00:00", "GIVE 2 pk Maya 15 games")
+  expect send_at(london("16:45:00"), "ASK 0 rk {maya} roblox.com")
+    .starts_with("NO 0 0 60 category-used-up ")
+  expect send_at(london("17:00:00"), "GIVE 2 pk Maya 15 games")
     == "OK 2 paused=0 total=45/135 games=45/60 video=0/60"
-  expect send("17:00:00", "ASK 3 rk {maya} roblox.com")
+  expect send_at(london("17:00:00"), "ASK 3 rk {maya} roblox.com")
     == "YES 3 900 60 category-left You have 15 minutes left for games today."
 }
 
 fn repeat_the_gift() {
   restart()
-  expect send("17:09:59", "GIVE 2 pk Maya 15 games")
+  expect send_at(london("17:09:59"), "GIVE 2 pk Maya 15 games")
     == "OK 2 paused=0 total=46/135 games=46/60 video=0/60"
-  expect send("17:10:00", "GIVE 2 pk Maya 15 games")
+  expect send_at(london("17:10:00"), "GIVE 2 pk Maya 15 games")
     == "OK 2 paused=0 total=46/150 games=46/75 video=0/60"
 }
 
 fn pause_for_dinner() {
-  expect send("18:00:00", "PAUSE 4 pk Maya 30")
+  expect send_at(london("18:00:00"), "PAUSE 4 pk Maya 30")
     == "OK 4 paused=1800 total=46/150 games=46/75 video=0/60"
   restart()
   for device in [maya, mayas_other] {
     for site in ["youtube.com", "pool.ntp.org", "steamcontent.com"] {
-      expect send("18:29:40", "ASK 5 rk {device} {site}")
+      expect send_at(london("18:29:40"), "ASK 5 rk {device} {site}")
         == "NO 5 0 20 paused A parent has paused your internet until 18:30."
     }
 
-    expect send("18:29:40", "ASK 5 rk {device} wikipedia.org")
+    expect send_at(london("18:29:40"), "ASK 5 rk {device} wikipedia.org")
       .starts_with("YES 5 - 60 always-open ")
   }
 
-  expect send("18:30:00", "ASK 6 rk {maya} youtube.com")
+  expect send_at(london("18:30:00"), "ASK 6 rk {maya} youtube.com")
     == "YES 6 3600 60 category-left You have 60 minutes left for video today."
 }
 
 fn repeat_a_pause_that_was_resumed() {
-  expect send("19:00:00", "PAUSE 7 pk Maya 60").starts_with("OK 7 paused=3600 ")
-  expect send("19:00:00", "RESUME 8 pk Maya").starts_with("OK 8 paused=0 ")
-  expect send("19:00:00", "PAUSE 7 pk Maya 60")
+  expect send_at(london("19:00:00"), "PAUSE 7 pk Maya 60").starts_with("OK 7 paused=3600 ")
+  expect send_at(london("19:00:00"), "RESUME 8 pk Maya").starts_with("OK 8 paused=0 ")
+  expect send_at(london("19:00:00"), "PAUSE 7 pk Maya 60")
     == "OK 7 paused=0 total=47/150 games=46/75 video=1/60"
 }
 
 fn give_just_before_bedtime() {
-  expect send("20:29:30", "GIVE 9 pk Maya 1440")
+  expect send_at(london("20:29:30"), "GIVE 9 pk Maya 1440")
     == "OK 9 paused=0 total=47/1440 games=46/75 video=1/60"
-  expect send("20:29:30", "ASK 10 rk {maya} example.com")
+  expect send_at(london("20:29:30"), "ASK 10 rk {maya} example.com")
     == "YES 10 30 30 until-bedtime This is open until bedtime, at 20:30."
 }
 
 fn give_just_before_midnight() {
-  expect send("23:50:00", "GIVE 11 pk Mary%20Jo 60")
+  expect send_at(london("23:50:00"), "GIVE 11 pk Mary%20Jo 60")
     == "OK 11 paused=0 total=0/60 games=0/- video=0/-"
-  expect send("23:50:00", "ASK 12 rk phone example.com")
+  expect send_at(london("23:50:00"), "ASK 12 rk phone example.com")
     == "YES 12 600 60 daily-left You have 10 minutes left today."
-  expect send("23:59:50", "ASK 13 rk phone pool.ntp.org")
+  expect send_at(london("23:59:50"), "ASK 13 rk phone pool.ntp.org")
     == "YES 13 10 10 daily-left You have less than a minute left today."
-  expect send("00:00:00", "ASK 0 rk phone example.com", day: 12)
+  expect send_at(london("00:00:00", day: 12), "ASK 0 rk phone example.com")
     .starts_with("NO 0 0 60 daily-used-up ")
-  expect send("00:00:00", "STATUS 14 pk Maya", day: 12)
+  expect send_at(london("00:00:00", day: 12), "STATUS 14 pk Maya")
     == "OK 14 paused=0 total=0/120 games=0/45 video=0/60"
 }
 
@@ -173,81 +140,76 @@ fn make_mistakes() {
     ("GIVE 18 pk Maya 0 chess", "ERROR 18 bad-minutes"),
     ("GIVE 19 pk Maya 5 downloads", "ERROR 19 unknown-category"),
   ] {
-    expect send("00:01:00", datagram, day: 12) == error
+    expect send_at(london("00:01:00", day: 12), datagram) == error
   }
 
   restart_with(rules(""))
-  expect send("00:02:00", "GIVE 20 pk Mary%20Jo 5 games", day: 12) == "ERROR 20 no-limit"
+  expect send_at(london("00:02:00", day: 12), "GIVE 20 pk Mary%20Jo 5 games") == "ERROR 20 no-limit"
 }
-
-const friday = 15
-const saturday = 16
-const sunday = 17
-const monday = 18
 
 fn weekend_rules(mayas_games: Int = 90) -> Text {
   rules(`, "weekend": {"daily_minutes": 30}`).replace(`"games": 90`, `"games": ` + "{mayas_games}")
 }
 
 fn begin_the_weekend() {
-  expect send("16:00:00", "ASK 21 rk {maya} roblox.com", friday)
+  expect send_at(london("16:00:00", friday), "ASK 21 rk {maya} roblox.com")
     == "YES 21 2700 60 category-left You have 45 minutes left for games today."
-  expect send("23:59:59", "STATUS 22 pk Maya", friday)
+  expect send_at(london("23:59:59", friday), "STATUS 22 pk Maya")
     == "OK 22 paused=0 total=1/120 games=1/45 video=0/60"
-  expect send("00:00:00", "STATUS 23 pk Maya", saturday)
+  expect send_at(london("00:00:00", saturday), "STATUS 23 pk Maya")
     == "OK 23 paused=0 total=0/180 games=0/90 video=0/60"
-  expect send("10:00:00", "ASK 24 rk {maya} roblox.com", saturday)
+  expect send_at(london("10:00:00", saturday), "ASK 24 rk {maya} roblox.com")
     == "YES 24 5400 60 category-left You have 90 minutes left for games today."
-  expect send("10:01:00", "ASK 25 rk {maya} youtube.com", saturday)
+  expect send_at(london("10:01:00", saturday), "ASK 25 rk {maya} youtube.com")
     == "YES 25 3600 60 category-left You have 60 minutes left for video today."
-  expect send("10:02:00", "ASK 26 rk {maya} example.com", saturday)
+  expect send_at(london("10:02:00", saturday), "ASK 26 rk {maya} example.com")
     == "YES 26 10680 60 daily-left You have 178 minutes left today."
 }
 
 fn use_up_saturdays_games() {
   game = "ASK 0 rk {maya} roblox.com"
   for minute in 0..=88 {
-    expect send("{11 + minute / 60}:{(minute % 60).zero_pad(2)}:00", game, saturday)
+    expect send_at(london("{11 + minute / 60}:{(minute % 60).zero_pad(2)}:00", saturday), game)
       .starts_with("YES")
   }
 
-  expect send("12:29:00", game, saturday).starts_with("NO 0 0 60 category-used-up ")
-  expect send("12:30:00", "GIVE 27 pk Maya 15 games", saturday)
+  expect send_at(london("12:29:00", saturday), game).starts_with("NO 0 0 60 category-used-up ")
+  expect send_at(london("12:30:00", saturday), "GIVE 27 pk Maya 15 games")
     == "OK 27 paused=0 total=92/195 games=90/105 video=1/60"
   restart_with(weekend_rules(mayas_games: 60))
-  expect send("12:40:00", "STATUS 28 pk Maya", saturday)
+  expect send_at(london("12:40:00", saturday), "STATUS 28 pk Maya")
     == "OK 28 paused=0 total=92/195 games=90/75 video=1/60"
-  expect send("12:40:00", game, saturday).starts_with("NO 0 0 60 category-used-up ")
+  expect send_at(london("12:40:00", saturday), game).starts_with("NO 0 0 60 category-used-up ")
 }
 
 fn limit_only_the_weekend() {
-  expect send("13:00:00", "ASK 29 rk phone example.com", saturday)
+  expect send_at(london("13:00:00", saturday), "ASK 29 rk phone example.com")
     == "YES 29 1800 60 daily-left You have 30 minutes left today."
-  expect send("13:00:10", "GIVE 30 pk Mary%20Jo 10", saturday)
+  expect send_at(london("13:00:10", saturday), "GIVE 30 pk Mary%20Jo 10")
     == "OK 30 paused=0 total=1/40 games=0/- video=0/-"
 }
 
 fn end_the_weekend() {
-  expect send("20:29:30", "ASK 31 rk {maya} example.com", sunday)
+  expect send_at(london("20:29:30", sunday), "ASK 31 rk {maya} example.com")
     == "YES 31 30 30 until-bedtime This is open until bedtime, at 20:30."
-  expect send("20:29:30", "STATUS 32 pk Maya", sunday)
+  expect send_at(london("20:29:30", sunday), "STATUS 32 pk Maya")
     == "OK 32 paused=0 total=1/180 games=0/60 video=0/60"
-  expect send("16:00:00", "STATUS 33 pk Maya", monday)
+  expect send_at(london("16:00:00", monday), "STATUS 33 pk Maya")
     == "OK 33 paused=0 total=0/120 games=0/45 video=0/60"
-  expect send("16:00:00", "GIVE 34 pk Mary%20Jo 10", monday) == "ERROR 34 no-limit"
+  expect send_at(london("16:00:00", monday), "GIVE 34 pk Mary%20Jo 10") == "ERROR 34 no-limit"
 }
 
 fn move_to_auckland() {
   restart_with(weekend_rules(mayas_games: 60).replace("Europe/London", "Pacific/Auckland"))
-  expect send("10:59:59", "STATUS 35 pk Maya", day: 22)
+  expect send_at(london("10:59:59", day: 22), "STATUS 35 pk Maya")
     == "OK 35 paused=0 total=0/120 games=0/45 video=0/60"
-  expect send("11:00:00", "STATUS 36 pk Maya", day: 22)
+  expect send_at(london("11:00:00", day: 22), "STATUS 36 pk Maya")
     == "OK 36 paused=0 total=0/180 games=0/60 video=0/60"
 }
 
 fn make_mistakes_in_a_weekend() {
   restart_with(rules(`, "weekend": {}`))
-  expect send("12:00:00", "STATUS 0 pk Mary%20Jo", day: 23)
+  expect send_at(london("12:00:00", day: 23), "STATUS 0 pk Mary%20Jo")
     == "OK 0 paused=0 total=0/- games=0/- video=0/-"
   kill()
   for weekend in [
@@ -267,10 +229,10 @@ fn make_mistakes_in_a_weekend() {
 // that's blocked holds up the scene too, so only the clock shows it.
 fn expect_open_after(from: Str, datagram: Str) {
   started = Clock.monotonic()
-  expect not (exchange(from, datagram, 500ms)?.starts_with("YES") else false)
-  expect exchange("homework", "ASK 1 rk {maya} wikipedia.org", 1s)
+  expect not is_yes(send(datagram, from, patience: 500ms))
+  expect send("ASK 1 rk {maya} wikipedia.org", from: "homework", patience: 1s)
     == "YES 1 - 60 always-open This site is always open."
-  expect exchange("adult", "ASK 1 rk a4:83:e7:0a:0b:0c example.com", 1s)
+  expect send("ASK 1 rk a4:83:e7:0a:0b:0c example.com", from: "adult", patience: 1s)
     == "YES 1 - 60 unrestricted This device has no limits."
   expect Clock.monotonic() - started < 1.5s
 }
@@ -279,7 +241,7 @@ fn expect_open_after(from: Str, datagram: Str) {
 fn fail_a_sync_and_hang_the_next() {
   game = "ASK 1 rk {maya} roblox.com"
   set_disk_fault(:error)
-  expect send("16:00:00", game, day: 25) == "ERROR 1 not-saved"
+  expect send_at(london("16:00:00", day: 25), game) == "ERROR 1 not-saved"
   set_disk_fault(:slow(8s))
   for _ in 0..10 { expect_open_after("monday", game) }
 
@@ -288,15 +250,15 @@ fn fail_a_sync_and_hang_the_next() {
 }
 
 fn hang_a_save() {
-  set_clock("2027-01-26T16:00:00")
+  set_clock(london("16:00:00", day: 26))
   set_disk_fault(:slow(8s))
   started = Clock.monotonic()
   expect_open_after("tuesday", "ASK 1 rk {maya} roblox.com")
   while Clock.monotonic() - started < 7s { expect_open_after("tuesday", "") }
 
   set_disk_fault(:ok)
-  expect exchange("tuesday", "", 2s) is some(reply) and reply.starts_with("YES 1 ")
-  expect send("16:00:10", "STATUS 37 pk Maya", day: 26)
+  expect send("", from: "tuesday", patience: 2s).starts_with("YES 1 ")
+  expect send_at(london("16:00:10", day: 26), "STATUS 37 pk Maya")
     == "OK 37 paused=0 total=1/120 games=1/45 video=0/60"
 }
 
@@ -308,7 +270,7 @@ fn restart_with_late_bedtime(changes: [(Str, Str)] = []) {
 }
 
 fn ask_at(date_and_time: Str, site: Str) -> Text {
-  send_at(date_and_time, "ASK 1 rk {maya} {site}")
+  send_at(utc(date_and_time), "ASK 1 rk {maya} {site}")
 }
 
 fn stay_up_into_a_day_with_no_minutes() {
@@ -344,13 +306,13 @@ fn stay_up_into_other_limits() {
 
 fn correct_a_clock_that_was_a_year_ahead() {
   (pause, resume) = ("PAUSE 41 pk Maya 30", "RESUME 42 pk Maya")
-  expect send_at("2028-02-15T18:00:00", pause).starts_with("OK 41 paused=1800 ")
-  expect send_at("2028-02-15T18:10:00", resume).starts_with("OK 42 paused=0 ")
-  expect send_at("2027-02-15T18:20:00", pause)
+  expect send_at(utc("2028-02-15T18:00:00"), pause).starts_with("OK 41 paused=1800 ")
+  expect send_at(utc("2028-02-15T18:10:00"), resume).starts_with("OK 42 paused=0 ")
+  expect send_at(utc("2027-02-15T18:20:00"), pause)
     == "OK 41 paused=1800 total=0/120 games=0/45 video=0/60"
   expect ask_at("2027-02-15T18:20:00", "roblox.com").starts_with("NO 1 0 60 paused ")
-  expect send_at("2027-02-15T18:21:00", pause).starts_with("OK 41 paused=1740 ")
-  expect send_at("2027-02-15T18:25:00", resume).starts_with("OK 42 paused=0 ")
+  expect send_at(utc("2027-02-15T18:21:00"), pause).starts_with("OK 41 paused=1740 ")
+  expect send_at(utc("2027-02-15T18:25:00"), resume).starts_with("OK 42 paused=0 ")
 }
 
 fn set_the_clock_back_two_days() {
@@ -360,7 +322,7 @@ fn set_the_clock_back_two_days() {
     ("2027-02-17T19:00:00", 120),
     ("2027-02-17T17:00:00", 135),
   ] {
-    expect send_at(date_and_time, "GIVE 43 pk Maya 15")
+    expect send_at(utc(date_and_time), "GIVE 43 pk Maya 15")
       == "OK 43 paused=0 total=0/{allowed} games=0/45 video=0/60"
   }
 }

@@ -1,10 +1,10 @@
 // These tests run the real main on a simulated network, disk and clock.
 import tasks
-import time
 import server/scenarios {
   checkpoint, count_writes_containing, move_clock, power_loss, set_disk_fault, wait, start,
-  run_command, send_sigterm, udp_connect_to, write_bytes,
+  run_command, send_sigterm,
 }
+import ./scenes { ask, is_yes, late_reply, router_key, send, set_clock, warm_up_store }
 
 with scenarios
 
@@ -33,41 +33,23 @@ const rules = """
 
 const stricter_rules: Text = rules.replace(`"daily_minutes": 3`, `"daily_minutes": 1`)
 
-fn with_server(scenario: fn()) {
-  scenarios.run(
-    main,
-    settings: ["ROUTER_KEY=sesame", "--listen", "127.0.0.1:8090", "--rules", "rules.json"],
-    files: [("rules.json", rules), ("stricter.json", stricter_rules)],
-    scenario,
-  )
+fn with_server(scene: fn()) {
+  scenes.with_server(rules, keys: [router_key], files: [("stricter.json", stricter_rules)], scene)
 }
 
-// A new store syncs once more in its first change, so tests that time a save begin after one.
-fn with_used_store(scenario: fn()) {
+fn with_used_store(scene: fn()) {
   with_server(() => {
-    expect is_yes(ask_at("09:00:00", "phone", "a.org"))
-    scenario()
+    set_clock(berlin("09:00:00"))
+    warm_up_store()
+    scene()
   })
 }
 
-// Sends a datagram from the named socket, and returns the reply, which is empty if none came.
-fn send(datagram: [u8], from: Str = "router") -> Text {
-  udp_connect_to(from, 8090)
-  write_bytes(from, datagram, 5s).bytes().utf8_lossy().trim_end()
-}
-
-fn ask(device: Str, site: Str) -> Text { send("ASK 1 sesame {device} {site}\n") }
-
-// Sets the clock to a time in Berlin, on a day of January 2027. The simulated clock can't be set
-// exactly, so this aims a little way into that second, which a reply then rounds away.
-fn set_clock(time_of_day: Str, day: Int = 8) {
-  moment =
-    time.parse("2027-01-{day.zero_pad(2)}T{time_of_day}+01:00") else panic("that isn't a time")
-  move_clock(moment + 100ms - Clock.now())
-}
+// Returns a time in Berlin on a day of January 2027.
+fn berlin(time_of_day: Str, day: Int = 8) -> Moment { scenes.london(time_of_day, day) - 1h }
 
 fn ask_at(time_of_day: Str, device: Str, site: Str, day: Int = 8) -> Text {
-  set_clock(time_of_day, day)
+  set_clock(berlin(time_of_day, day))
   ask(device, site)
 }
 
@@ -112,7 +94,7 @@ test "a permission ends by bedtime, and a refusal by morning" {
 
 test "a bedtime covers that child's devices, and leaves always-open sites alone" {
   with_server(() => {
-    set_clock("21:00:00")
+    set_clock(berlin("21:00:00"))
     expect ask("3c:22:fb:01:02:03", "a.org").starts_with("NO 1 0 59 bedtime")
     expect ask("tablet", "wikipedia.org").starts_with("YES")
     expect ask("phone", "a.org").starts_with("YES")
@@ -156,10 +138,10 @@ test "refusals, always-open sites and a sibling's minutes cost nothing" {
 
 test "devices that ask at the same time start one minute between them" {
   with_server(() => {
-    set_clock("10:00:00")
+    set_clock(berlin("10:00:00"))
     devices = ["console", "watch", "console"]
     replies = simulate(only: [], () => {
-      tasks.map_index(3, i => send("ASK 1 sesame {devices[i]} a.org", from: "router-{i}"))
+      tasks.map_index(3, i => ask(devices[i], "a.org", from: "router-{i}"))
     })
 
     expect replies.all(reply => reply.starts_with("YES"))
@@ -285,14 +267,14 @@ test "a download that begins before bedtime is asked about again at bedtime" {
 // This runs many times, each with a different crash, power cut or disk fault inside `simulate`.
 test "whatever fails, a minute that was granted stays charged, and only once" {
   with_server(() => {
-    set_clock("10:00:00")
+    set_clock(berlin("10:00:00"))
     expect_one_minute_after(simulate(() => ask("console", "a.org")))
   })
 }
 
 test "a datagram that the network repeats is charged once" {
   with_server(() => {
-    set_clock("10:00:00")
+    set_clock(berlin("10:00:00"))
     expect_one_minute_after(
       simulate(
         replay: "repeated(datagram, 1), error(Disk.read_at, 1, failed(other))",
@@ -306,8 +288,8 @@ fn expect_one_minute_after(reply: Str) {
   expect not reply.starts_with("NO")
 
   // If the question was repeated, a second reply to it may be waiting on the router's socket.
-  set_clock("11:00:00")
-  later = send("ASK 1 sesame console a.org", from: "later")
+  set_clock(berlin("11:00:00"))
+  later = ask("console", "a.org", from: "later")
   was_charged = later.starts_with("YES 1 119 59 ")
   was_dropped = later.starts_with("YES 1 179 59 ")
   expect was_charged or (was_dropped and not reply.starts_with("YES"))
@@ -315,7 +297,7 @@ fn expect_one_minute_after(reply: Str) {
 
 test "whatever fails, devices and siblings that ask at once each keep just their own minute" {
   with_server(() => {
-    set_clock("10:00:00")
+    set_clock(berlin("10:00:00"))
     questions = ["desktop roblox.com", "handheld play.google.com", "console a.org"]
 
     // If the date jumped between two of them, they would rightly be different minutes.
@@ -336,26 +318,20 @@ test "whatever fails, devices and siblings that ask at once each keep just their
 // Asking about chatter shows the seconds that are left, without using any.
 fn left_at_11(device: Str, chatter: Str) -> Int { number(ask_at("11:00:00", device, chatter), 2) }
 
-fn is_yes(reply: Str) -> Bool { reply.starts_with("YES") }
-
 test "a second device gets no yes from a minute that isn't on disk yet" {
   with_used_store(() => {
-    set_clock("10:00:00")
+    set_clock(berlin("10:00:00"))
     set_disk_fault(:slow(20s))
-    for device in ["console", "watch"] {
-      expect send("ASK 1 sesame {device} a.org", from: device) == ""
-    }
+    for device in ["console", "watch"] { expect ask(device, "a.org", from: device) == "" }
 
     wait(10s)
-    for device in ["console", "watch"] {
-      expect send("", from: device).starts_with("YES 1 159 39 ")
-    }
+    for device in ["console", "watch"] { expect late_reply(device).starts_with("YES 1 159 39 ") }
   })
 }
 
 test "a failing disk grants no minutes, and blocks no always-open site" {
   with_server(() => {
-    set_clock("10:00:00")
+    set_clock(berlin("10:00:00"))
     set_disk_fault(each(:full, :error))
     expect ask("console", "a.org") == "ERROR 1 not-saved"
     expect ask("console", "wikipedia.org").starts_with("YES")
@@ -394,7 +370,7 @@ fn expect_homework_stays_open(span: Duration) {
   for _ in 0..span.seconds() / 20 {
     started = Clock.monotonic()
     wait(20s)
-    expect is_yes(send("ASK 1 sesame console wikipedia.org", from: "homework"))
+    expect is_yes(ask("console", "wikipedia.org", from: "homework"))
     expect Clock.monotonic() - started < 21s
   }
 }
@@ -411,7 +387,7 @@ test "no yes is sent if bedtime begins while its minute is being saved" {
     set_disk_fault(:slow(20s))
     expect ask_at("20:29:50", "tablet", "a.org") == ""
     wait(13s)
-    expect send("") == "ERROR 1 not-saved"
+    expect late_reply("router") == "ERROR 1 not-saved"
     expect ask("tablet", "a.org").starts_with("NO 1 0 59 bedtime")
   })
 }
@@ -424,7 +400,7 @@ test "no yes is sent if the last minute ends while it's being saved" {
     wait(60s)
     set_disk_fault(:ok)
     wait(30s)
-    expect send("") == "ERROR 1 not-saved"
+    expect late_reply("router") == "ERROR 1 not-saved"
   })
 }
 
@@ -471,7 +447,7 @@ test "however slow the disk, no yes lasts past bedtime or the allowance" (
       expect is_yes(ask_at("{hour}:00:00", "desktop", site))
     }
 
-    set_clock("20:59:59")
+    set_clock(berlin("20:59:59"))
     move_clock(-1s * bedtime_in)
     ends = Moment.from_seconds(Clock.now().seconds() + min(60, bedtime_in + 1))
     set_disk_fault(:slow(1s * save_takes))
@@ -501,9 +477,8 @@ fn mend_disk_after(span: Duration) {
 
 // Asks a question, and returns its reply and when that came, however long it takes.
 fn await_reply(from: Str, device: Str, site: Str) -> (Text, Moment) {
-  udp_connect_to(from, 8090)
-  reply = write_bytes(from, "ASK 1 sesame {device} {site}", 10m).bytes().utf8_lossy()
-  (reply, Clock.now() - 100ms)  // write_bytes waits that long for more.
+  reply = ask(device, site, from, patience: 10m)
+  (reply, Clock.now() - 100ms)  // A scene waits that long for more.
 }
 
 fn number(reply: Str, word: Int) -> Int {
@@ -517,11 +492,9 @@ fn use_up_all_but_a_minute() {
 
 test "a router that keeps asking while the disk hangs doesn't use up the allowance" {
   with_used_store(() => {
-    set_clock("10:00:00")
+    set_clock(berlin("10:00:00"))
     set_disk_fault(:slow(200s))
-    for _ in 0..38 {
-      expect not is_yes(send("ASK 1 sesame console a.org", from: "retries"))
-    }
+    for _ in 0..38 { expect not is_yes(ask("console", "a.org", from: "retries")) }
 
     // One minute's save hung, and another begins when the waiting questions get their yes.
     set_disk_fault(:ok)
@@ -542,18 +515,18 @@ test "whatever is asked while the disk is down, at most one minute is charged wi
 ) {
   fault: scenarios.DiskFault = each(:slow(10m), :full, :error)
   with_used_store(() => {
-    set_clock("10:00:00")
+    set_clock(berlin("10:00:00"))
     set_disk_fault(fault, optional: true)
     for (delay, asking) in questions {
       wait(1s * delay)
-      _ = send("ASK 1 sesame {asking.device} {asking.site}", from: "retries")
+      _ = ask(asking.device, asking.site, from: "retries")
     }
 
     set_disk_fault(:ok)
     wait(1m)
     var granted = 0
     for _ in questions {
-      reply = send("", from: "retries")
+      reply = late_reply("retries")
       if is_yes(reply) and number(reply, 3) > 0 { granted = 1 }
     }
 
@@ -566,18 +539,17 @@ test "whatever is asked while the disk is down, at most one minute is charged wi
 // for a thousand, and a socket there holds only 256 replies, so they're spread over five.
 fn send_burst(device: Str, count: Int) {
   for i in 0..count {
-    udp_connect_to("burst-{i % 5}", 8090)
-    expect write_bytes("burst-{i % 5}", "ASK 1 sesame {device} site-{i}.org", 1ms).bytes() == []
+    expect ask(device, "site-{i}.org", from: "burst-{i % 5}", patience: 1ms) == ""
   }
 }
 
 test "a thousand questions during one save all get a yes, and so does a sibling" {
   with_used_store(() => {
-    set_clock("10:00:00")
+    set_clock(berlin("10:00:00"))
     set_disk_fault(:slow(28s))
     send_burst("console", 1000)
     expect is_yes(await_reply("sibling", "phone", "a.org").0)
-    for i in 0..1000 { expect is_yes(send("", from: "burst-{i % 5}")) }
+    for i in 0..1000 { expect is_yes(late_reply("burst-{i % 5}")) }
   })
 }
 
@@ -585,32 +557,31 @@ test "however much the other children ask, a child gets their yes and homework s
   devices = ["tablet", "phone", "console", "desktop"]
   quiet = each(0..devices.size)
   with_used_store(() => {
-    set_clock("10:00:00")
+    set_clock(berlin("10:00:00"))
     set_disk_fault(:slow(10m))
     for i, device in devices {
       if i == quiet { continue }
-      udp_connect_to(device, 8090)
-      for _ in 0..1200 { _ = write_bytes(device, "ASK 1 sesame {device} a.org", 1ms) }
+      for _ in 0..1200 { _ = ask(device, "a.org", from: device, patience: 1ms) }
     }
 
     expect is_yes(ask("stranger", "wikipedia.org"))
     expect ask(devices[quiet], "a.org") == ""
     set_disk_fault(:ok)
     wait(30s)
-    expect is_yes(send(""))
+    expect is_yes(late_reply("router"))
   })
 }
 
 test "while a sync hangs, only so many questions wait for it, and always-open sites don't" {
   with_used_store(() => {
-    set_clock("10:00:00")
+    set_clock(berlin("10:00:00"))
     set_disk_fault(:slow(28s))
     send_burst("console", 1024)
     expect ask("console", "a.org") == "ERROR 1 not-saved"
     expect ask("console", "wikipedia.org").starts_with("YES")
 
     wait(20s)
-    expect send("", from: "burst-0").starts_with("YES 1 151 31 ")
+    expect late_reply("burst-0").starts_with("YES 1 151 31 ")
   })
 }
 
@@ -633,7 +604,7 @@ test "only the router's key is accepted" {
 
 test "a question without the key costs nothing, and tells nothing about the child" {
   with_server(() => {
-    set_clock("10:00:00")
+    set_clock(berlin("10:00:00"))
     for device in ["console", "laptop", "stranger", "tab/let"] {
       expect send("ASK 1 guess {device} a.org") == "ERROR 1 wrong-key"
     }

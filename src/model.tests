@@ -2,8 +2,8 @@
 // through midnight, weekends, the clock changes, restarts, a clock that's set back and a parent's
 // messages. The model shares no code with the server.
 import random
-import server/scenarios { kill, move_clock, power_loss, start, udp_connect_to, write_bytes }
-import ./main
+import server/scenarios { kill, power_loss, start }
+import ./scenes { ask, send, set_clock, with_server }
 
 with scenarios
 
@@ -187,7 +187,7 @@ fn Model.tell(edit self, note: Note, now: Int) -> Text {
       counts = Count.all.filter(
         it => (it is :daily or category == it) and limit_of(kid, it, now) is not none
       )
-      if counts.is_empty() { return "ERROR {note.id} no-limit\n" }
+      if counts.is_empty() { return "ERROR {note.id} no-limit" }
       for count in counts { @presents.push(Present { kid, count, minutes, at: now }) }
     }
 
@@ -199,7 +199,7 @@ fn Model.tell(edit self, note: Note, now: Int) -> Text {
     "{@used(kid, count, now)}/{allowed}"
   })[..] else panic("there are three counts")
 
-  "OK {note.id} paused={@seconds_paused(kid, now)} total={total} games={games} video={video}\n"
+  "OK {note.id} paused={@seconds_paused(kid, now)} total={total} games={games} video={video}"
 }
 
 // The questions are asked part of the way into a second, which the reply rounds away.
@@ -250,12 +250,6 @@ fn Model.ask(edit self, gadget: Gadget, visit: Visit, now: Int) -> Text {
   yes(code, left, paid)
 }
 
-fn send(datagram: Str, now: Int) -> Text {
-  udp_connect_to("router", 8090)
-  move_clock(Moment.from_seconds(now) + 100ms - Clock.now())
-  write_bytes("router", datagram, 5s).bytes().utf8_lossy()
-}
-
 fn Note.datagram(self) -> Text {
   start = "{@id} mellon {if @kid is :ida { "Ida" } else { "Sam" }}"
   match @wish {
@@ -268,17 +262,7 @@ fn Note.datagram(self) -> Text {
 
 // A pause and a repeat are timed to the microsecond, so the server is always shown the same point
 // in a second.
-data TenthPast {}
-
-TenthPast is Clock {
-  forward monotonic, monotonic_micros
-
-  fn now(self) -> Moment { Clock.now().round_down(1s) + 100ms }
-}
-
-fn main_at_a_tenth_past() -> u8 {
-  with Clock = TenthPast {} { main.main() }
-}
+const tenth_past = 100ms
 
 // Whether some rule's hours, or the day, or summer time, begins or ends then.
 fn is_landmark(then: Int) -> Bool {
@@ -309,24 +293,13 @@ fn next_note(edit rng: random.Rng) -> Note {
   Note { id: rng.below(2), kid: Kid.all[rng.below(2)], wish }
 }
 
-fn with_server(program: concurrent fn() -> u8, scene: fn()) {
-  scenarios.run(
-    program,
-    settings: [
-      "ROUTER_KEY=sesame", "PARENT_KEY=mellon", "--listen", "127.0.0.1:8090", "--rules",
-      "rules.json",
-    ],
-    files: [("rules.json", rules)],
-    scene,
-  )
-}
-
 // Asks random questions from the Saturday evening before a clock change, and returns the replies'
 // codes.
 fn compare(seed: u64, clock_change: Int, questions: Int, has_parent: Bool = false) -> Set<Text> {
   var rng = random.new(seed), model = Model {}, now = clock_change - 5 * 3600, codes = Set<Text>()
   with_server(
-    () => if has_parent { main_at_a_tenth_past() } else { main.main() },
+    rules,
+    into_second: if has_parent { tenth_past } else { none },
     () => for _ in 0..questions {
       if rng.below(25) == 0 {
         if rng.below(2) == 0 { kill() } else { power_loss() }
@@ -336,13 +309,15 @@ fn compare(seed: u64, clock_change: Int, questions: Int, has_parent: Bool = fals
       now = next_time(edit rng, now)
       if has_parent and rng.below(5) == 0 {
         note = next_note(edit rng)
-        expect send(note.datagram(), now) == model.tell(note, now)
+        set_clock(Moment.from_seconds(now))
+        expect send(note.datagram()) == model.tell(note, now)
       }
 
       gadget = Gadget.all[pick(edit rng, [0, 0, 0, 1, 1, 2, 2, 2, 2, 3, 4])]
       visit = Visit.all[rng.below(Visit.all.size)]
       expected = model.ask(gadget, visit, now)
-      expect send("ASK 1 sesame {gadget.name} {visit.site}", now).starts_with(expected)
+      set_clock(Moment.from_seconds(now))
+      expect ask(gadget.name, visit.site).starts_with(expected)
       codes.add(expected.words().get(4) else panic("a reply has a code"))
     },
   )
@@ -386,10 +361,12 @@ test "however the clock jumps, the model agrees on which copies of a message are
   note = Note { id: 1, kid: :ida, wish: if is_gift { :give(1, none) } else { :pause(30) } }
   var model = Model {}
   with_server(
-    main_at_a_tenth_past,
+    rules,
+    into_second: tenth_past,
     () => for (jump, is_back) in jumps {
       now = autumn + 9 * 3600 + if is_back { -jump.seconds } else { jump.seconds }
-      expect send(note.datagram(), now) == model.tell(note, now)
+      set_clock(Moment.from_seconds(now))
+      expect send(note.datagram()) == model.tell(note, now)
     },
   )
 }

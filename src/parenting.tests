@@ -3,11 +3,13 @@ import tasks
 import time
 import server/scenarios {
   checkpoint, count_writes_containing, kill, power_loss, set_disk_fault, wait, write_file,
-  move_clock, send_sigterm, start, udp_connect_to, write_bytes,
+  send_sigterm, start,
 }
 import ./hours { Hours }
-import ./main
 import ./policy { Limits }
+import ./scenes {
+  ask, day_of, late_reply, london, parent_key, router_key, send, set_clock, warm_up_store,
+}
 
 with scenarios
 
@@ -34,36 +36,11 @@ const family = """
   """
 
 // The scene begins at 10:00.
-fn with_server(scene: fn(), parent_key: [Str] = ["PARENT_KEY=mellon"], data: [(Str, [u8])] = []) {
-  scenarios.run(
-    main.main,
-    settings: parent_key
-      + ["ROUTER_KEY=sesame", "--listen", "127.0.0.1:8090", "--rules", "rules.json"],
-    files: data + [("rules.json", family.bytes)],
-    () => {
-      set_clock("10:00:00")
-      scene()
-    },
-  )
-}
-
-// Sends a datagram from the named socket, and returns the reply, which is empty if none came.
-fn send(datagram: [u8], from: Str = "parent") -> Text {
-  udp_connect_to(from, 8090)
-  write_bytes(from, datagram, 5s).bytes().utf8_lossy().trim_end()
-}
-
-fn ask(device: Str, site: Str) -> Text { send("ASK 1 sesame {device} {site}", from: "router") }
-
-// Sets the clock to a little way into this second, on a day of January 2027.
-fn set_clock(time_of_day: Str, day: Int = 11) {
-  moment = time.parse("2027-01-{day.zero_pad(2)}T{time_of_day}Z") else panic("that isn't a time")
-  move_clock(moment + 100ms - Clock.now())
-}
-
-// Returns the child's day, from `paused` on.
-fn day_of(child: Str) -> Text {
-  send("STATUS s mellon {child}", from: "status").trim_prefix("OK s ")
+fn with_server(keys: [Str] = [router_key, parent_key], files: [(Str, [u8])] = [], scene: fn()) {
+  scenes.with_server(family, keys, files, () => {
+    set_clock(london("10:00:00"))
+    scene()
+  })
 }
 
 test "a parent sees each child's own day" {
@@ -75,7 +52,7 @@ test "a parent sees each child's own day" {
     expect day_of("Leo") == "paused=0 total=1/- games=0/0 100%25%20fun=0/-"
     expect day_of("Zoë%205%25") == "paused=0 total=0/- games=0/- 100%25%20fun=0/-"
 
-    set_clock("00:00:00", day: 12)
+    set_clock(london("00:00:00", day: 12))
     expect day_of("Maya").starts_with("paused=0 total=0/10 games=0/2 ")
   })
 }
@@ -138,7 +115,7 @@ test "neither key works for the other's messages" {
 }
 
 test "with no parent's key, every key is wrong, and the router is still answered" {
-  with_server(parent_key: [], () => {
+  with_server(keys: [router_key], () => {
     for key in ["mellon", "sesame", "-"] {
       expect send("STATUS 1 {key} Maya") == "ERROR 1 wrong-key"
     }
@@ -161,7 +138,7 @@ test "the server doesn't start with a parent's key that isn't one short word, or
 
 test "any word of up to 256 bytes works as the parent's key" {
   key = each("k", "é".repeat(128), "a\u{1}z", "a\u{b}z")
-  with_server(parent_key: ["PARENT_KEY={key}"], () => {
+  with_server(keys: [router_key, "PARENT_KEY={key}"], () => {
     expect send("STATUS 1 {key} Maya").starts_with("OK 1 ")
   })
 }
@@ -203,10 +180,10 @@ test "a gift doesn't raise a limit that's added later" {
 
 test "a gift lapses at midnight, and its repeat isn't given on the new day" {
   with_server(() => {
-    set_clock("23:59:30")
+    set_clock(london("23:59:30"))
     expect send("GIVE 1 mellon Leo 5 games").contains(" games=0/5 ")
     expect ask("phone", "roblox.com").starts_with("YES 1 29 29 category-left")
-    set_clock("00:00:31", day: 12)
+    set_clock(london("00:00:31", day: 12))
     expect send("GIVE 1 mellon Leo 5 games").contains(" games=0/0 ")
     expect ask("phone", "roblox.com").starts_with("NO 1 0 59 category-used-up")
   })
@@ -219,11 +196,11 @@ test "a repeat has the same id and words, whatever its spacing and whatever came
     expect send("GIVE 2 mellon Maya 5").contains(" total=0/26 ")
     power_loss()
     start([])
-    set_clock(each("09:59:00", "10:09:59"))
+    set_clock(london(each("09:59:00", "10:09:59")))
     expect send("GIVE 3 mellon Leo 5 games").starts_with("OK")
     expect send("GIVE  1\tmellon Maya 5\n", from: "another").contains(" total=0/26 ")
     expect send("GIVE 1 sesame Maya 5") == "ERROR 1 wrong-key"
-    set_clock("10:10:01")
+    set_clock(london("10:10:01"))
     for _ in 0..2 { expect send("GIVE 1 mellon Maya 5").contains(" total=0/31 ") }
   })
 }
@@ -236,7 +213,7 @@ test "however the date jumps and whatever comes between, a repeated gift counts 
 ) {
   with_server(
     () => for i, (day, is_gift) in steps {
-      set_clock("10:0{i / 6}:{i % 6}0", day)
+      set_clock(london("10:0{i / 6}:{i % 6}0", day))
       message = if is_gift { "GIVE 1 mellon Maya 5" } else { "RESUME {i} mellon Leo" }
       expect send(message).starts_with("OK")
       today = day_of("Maya")
@@ -271,7 +248,7 @@ test "whatever fails, a gift that two parents send at once, and then again, coun
       expect day_of("Maya").contains(" total=0/15 ")
     }
 
-    set_clock("10:09:00")
+    set_clock(london("10:09:00"))
     expect send("GIVE 1 mellon Maya 5").contains(" total=0/15 ")
   })
 }
@@ -289,7 +266,7 @@ test "a gift that can't be saved can be sent again, and the day is still shown" 
 
 test "a parent who keeps sending a gift through a long hang of the disk gives it once" {
   with_server(() => {
-    expect ask("phone", "a.org").starts_with("YES")
+    warm_up_store()
     set_disk_fault(:slow(1h))
     for _ in 0..6 {
       expect send("GIVE 1 mellon Maya 5") == ""
@@ -299,16 +276,19 @@ test "a parent who keeps sending a gift through a long hang of the disk gives it
 
     set_disk_fault(:ok)
     wait(1m)
-    for _ in 0..6 { expect send("").starts_with("OK 1 paused=0 total=0/15 ") }
+    for _ in 0..6 {
+      expect late_reply("home").starts_with("OK 1 paused=0 total=0/15 ")
+    }
   })
 }
 
 test "a flood of gifts during a hang of the disk leaves always-open sites open" {
   with_server(() => {
-    expect ask("phone", "a.org").starts_with("YES")
+    warm_up_store()
     set_disk_fault(:slow(10m))
-    udp_connect_to("flood", 8090)
-    for i in 0..4500 { _ = write_bytes("flood", "GIVE {i} mellon Maya 1", 1ms) }
+    for i in 0..4500 {
+      _ = send("GIVE {i} mellon Maya 1", from: "flood", patience: 1ms)
+    }
 
     expect send("GIVE last mellon Maya 1") == "ERROR last not-saved"
     expect ask("tablet", "wikipedia.org").starts_with("YES")
@@ -339,7 +319,7 @@ test "a pause refuses that child all but the always-open sites, ahead of any oth
     expect ask("phone", "a.org").starts_with("YES") and ask("laptop", "a.org").starts_with("YES")
     expect send("GIVE 2 mellon Maya 5").starts_with("OK 2 paused=86400 total=1/15 ")
     for (time_of_day, day) in [("12:00:00", 11), ("21:00:00", 11), ("02:00:00", 12)] {
-      set_clock(time_of_day, day)
+      set_clock(london(time_of_day, day))
       for site in ["a.org", "pool.ntp.org", "steamcontent.com"] {
         expect is_paused(ask("tablet", site))
       }
@@ -360,7 +340,7 @@ test "a pause replaces a longer one, and a resume ends it or does nothing" {
     expect send("RESUME 4 mellon Leo").starts_with("OK 4 paused=0 ")
 
     // Late copies undo nothing, and don't start the pause again.
-    set_clock("10:02:00")
+    set_clock(london("10:02:00"))
     expect send("RESUME 1 mellon Maya").starts_with("OK 1 paused=181 ")
     expect send("PAUSE 3 mellon Maya 5").starts_with("OK 3 paused=181 ")
     expect is_paused(ask("tablet", "a.org"))
@@ -392,7 +372,7 @@ test "whatever fails, a pause that got its OK holds, and no minute is charged af
     if not replies[1].starts_with("OK") { return }
     power_loss()
     start([])
-    set_clock("10:30:00")
+    set_clock(london("10:30:00"))
     expect is_paused(ask("tablet", "a.org"))
     total = replies[1].words().get(3) else panic("an OK has a total")
     expect day_of("Maya").contains(" {total} ")
@@ -402,19 +382,16 @@ test "whatever fails, a pause that got its OK holds, and no minute is charged af
 // Sends each datagram a while after the one before, while each save takes two seconds. They share
 // a socket, so the replies that this returns are in the order that the server sent them.
 fn race(datagrams: [(Duration, Str)]) -> List<Text> {
-  expect ask("phone", "a.org").starts_with("YES")
+  warm_up_store()
   set_disk_fault(:slow(2s))
-  udp_connect_to("race", 8090)
   var replies = List<Text>()
   for (delay, datagram) in datagrams {
     if delay > 0s { wait(delay) }
-    replies.extend(
-      write_bytes("race", datagram, 1ms).bytes().utf8_lossy().lines().map(it => Text(it))
-    )
+    replies.extend(send(datagram, from: "race", patience: 1ms).lines().map(it => Text(it)))
   }
 
   while replies.size < datagrams.size {
-    reply = send("", from: "race")
+    reply = late_reply("race")
     expect reply != ""
     replies.extend(reply.lines().map(it => Text(it)))
   }
@@ -453,13 +430,13 @@ test "however a pause races with questions on a slow disk, no yes follows its OK
 // The pause's quick sync overtakes the minute's slow one, and saves them both.
 test "a question whose minute is saved along with a pause gets neither a yes nor a no" {
   with_server(() => {
-    expect ask("phone", "a.org").starts_with("YES")
+    warm_up_store()
     set_disk_fault(:slow(20s))
     expect ask("tablet", "a.org") == ""
     set_disk_fault(:ok)
     _ = send("PAUSE 1 mellon Maya 60")
     wait(20s)
-    expect send("", from: "router") == "ERROR 1 not-saved"
+    expect late_reply("router") == "ERROR 1 not-saved"
     expect is_paused(ask("tablet", "a.org")) and day_of("Maya").contains(" total=1/10 ")
   })
 }
@@ -470,8 +447,8 @@ const old_data_0: [u8] = embed "../test/old_data/state.0"
 const old_data_1: [u8] = embed "../test/old_data/state.1"
 
 test "data from before there were gifts still opens, and takes one" {
-  with_server(data: [("data/state.0", old_data_0), ("data/state.1", old_data_1)], () => {
-    set_clock("10:00:00", day: 9)
+  with_server(files: [("data/state.0", old_data_0), ("data/state.1", old_data_1)], () => {
+    set_clock(london("10:00:00", day: 9))
     expect send("GIVE 1 mellon Maya 5 games").starts_with("OK 1 paused=0 total=1/15 games=1/7 ")
     start([])
     expect day_of("Maya").starts_with("paused=0 total=1/15 games=1/7 ")
