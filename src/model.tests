@@ -271,7 +271,7 @@ fn is_landmark(then: Int) -> Bool {
 
 fn pick(edit rng: random.Rng, seconds: [Int]) -> Int { seconds[rng.below(seconds.size)] }
 
-// Returns when the next question is asked. main.tests sets the clock back over midnight.
+// Returns when the next question is asked. children.tests sets the clock back over midnight.
 fn next_time(edit rng: random.Rng, now: Int) -> Int {
   match rng.below(20) {
     0 | 1 => now + 120 + seconds_until(now + 120, is_landmark) - pick(edit rng, [0, 1, 30, 61, 120])
