@@ -1,17 +1,22 @@
-// The tickets' cases, in order, on the real main.
+// The tickets' cases, on the real main. Each is a function, so that it can run both in a test of
+// its own and in the last test, where it goes on from all the cases before it.
 import server/scenarios { checkpoint, kill, set_disk_fault, start, wait, write_file }
 import ./scenes { friday, is_yes, london, monday, saturday, send, set_clock, sunday, utc }
 
 with scenarios
 
-const example: [u8] = embed "../rules.example.json"
+const example_file: [u8] = embed "../rules.example.json"
+const example: Text = example_file.utf8_lossy()
 const maya = "3c:22:fb:01:02:03"
 const mayas_other = "3c:22:fb:04:05:06"
 
+// Returns the example's rules with a second child, whose entry ends with this text.
 fn rules(mary_jos_limit: Str) -> Text {
   mary_jo = `{"name": "Mary Jo", "devices": ["phone"], "bedtime": "02:00-07:00"` + mary_jos_limit
-  example.utf8_lossy().replace("    }\n  ],", "    },\n{mary_jo}}],")
+  example.replace("    }\n  ],", "    },\n{mary_jo}}],")
 }
+
+fn weekday_rules() -> Text { rules(`, "daily_minutes": 0`) }
 
 // The cases happen exactly on the second.
 fn with_server(first_rules: Str, scene: fn()) {
@@ -33,32 +38,8 @@ fn restart_with(new_rules: Str) {
   restart()
 }
 
-test "a day of gifts, pauses and repeats, then a weekend, and then some bad days" {
-  with_server(rules(`, "daily_minutes": 0`), () => {
-    use_up_games_and_give_more()
-    repeat_the_gift()
-    pause_for_dinner()
-    repeat_a_pause_that_was_resumed()
-    give_just_before_bedtime()
-    give_just_before_midnight()
-    make_mistakes()
-    restart_with(weekend_rules())
-    begin_the_weekend()
-    use_up_saturdays_games()
-    limit_only_the_weekend()
-    end_the_weekend()
-    move_to_auckland()
-    make_mistakes_in_a_weekend()
-    write_file("rules.json", example)
-    start([])
-    fail_a_sync_and_hang_the_next()
-    hang_a_save()
-    stay_up_into_a_day_with_no_minutes()
-    stay_up_into_other_limits()
-    restart_with(example.utf8_lossy())
-    correct_a_clock_that_was_a_year_ahead()
-    set_the_clock_back_two_days()
-  })
+test "a gift reopens games that were used up" {
+  with_server(weekday_rules(), use_up_games_and_give_more)
 }
 
 fn use_up_games_and_give_more() {
@@ -78,12 +59,27 @@ fn use_up_games_and_give_more() {
     == "YES 3 900 60 category-left You have 15 minutes left for games today."
 }
 
+test "a gift is a repeat for ten minutes, even after a restart, and is then new" {
+  with_server(weekday_rules(), () => {
+    use_up_games_and_give_more()
+    repeat_the_gift()
+  })
+}
+
 fn repeat_the_gift() {
   restart()
   expect send_at(london("17:09:59"), "GIVE 2 pk Maya 15 games")
     == "OK 2 paused=0 total=46/135 games=46/60 video=0/60"
   expect send_at(london("17:10:00"), "GIVE 2 pk Maya 15 games")
     == "OK 2 paused=0 total=46/150 games=46/75 video=0/60"
+}
+
+test "a pause survives a restart, covers both devices and ends on time" {
+  with_server(weekday_rules(), () => {
+    use_up_games_and_give_more()
+    repeat_the_gift()
+    pause_for_dinner()
+  })
 }
 
 fn pause_for_dinner() {
@@ -104,6 +100,15 @@ fn pause_for_dinner() {
     == "YES 6 3600 60 category-left You have 60 minutes left for video today."
 }
 
+test "a repeat of a pause doesn't undo a resume" {
+  with_server(weekday_rules(), () => {
+    use_up_games_and_give_more()
+    repeat_the_gift()
+    pause_for_dinner()
+    repeat_a_pause_that_was_resumed()
+  })
+}
+
 fn repeat_a_pause_that_was_resumed() {
   expect send_at(london("19:00:00"), "PAUSE 7 pk Maya 60").starts_with("OK 7 paused=3600 ")
   expect send_at(london("19:00:00"), "RESUME 8 pk Maya").starts_with("OK 8 paused=0 ")
@@ -111,11 +116,25 @@ fn repeat_a_pause_that_was_resumed() {
     == "OK 7 paused=0 total=47/150 games=46/75 video=1/60"
 }
 
+test "a gift doesn't move bedtime" {
+  with_server(weekday_rules(), () => {
+    use_up_games_and_give_more()
+    repeat_the_gift()
+    pause_for_dinner()
+    repeat_a_pause_that_was_resumed()
+    give_just_before_bedtime()
+  })
+}
+
 fn give_just_before_bedtime() {
   expect send_at(london("20:29:30"), "GIVE 9 pk Maya 1440")
     == "OK 9 paused=0 total=47/1440 games=46/75 video=1/60"
   expect send_at(london("20:29:30"), "ASK 10 rk {maya} example.com")
     == "YES 10 30 30 until-bedtime This is open until bedtime, at 20:30."
+}
+
+test "a gift just before midnight lapses at midnight" {
+  with_server(weekday_rules(), give_just_before_midnight)
 }
 
 fn give_just_before_midnight() {
@@ -130,6 +149,8 @@ fn give_just_before_midnight() {
   expect send_at(london("00:00:00", day: 12), "STATUS 14 pk Maya")
     == "OK 14 paused=0 total=0/120 games=0/45 video=0/60"
 }
+
+test "each mistake in a message gets its own error" { with_server(weekday_rules(), make_mistakes) }
 
 fn make_mistakes() {
   for (datagram, error) in [
@@ -151,6 +172,10 @@ fn weekend_rules(mayas_games: Int = 90) -> Text {
   rules(`, "weekend": {"daily_minutes": 30}`).replace(`"games": 90`, `"games": ` + "{mayas_games}")
 }
 
+test "the weekend's limits begin at midnight on Friday" {
+  with_server(weekend_rules(), begin_the_weekend)
+}
+
 fn begin_the_weekend() {
   expect send_at(london("16:00:00", friday), "ASK 21 rk {maya} roblox.com")
     == "YES 21 2700 60 category-left You have 45 minutes left for games today."
@@ -164,6 +189,13 @@ fn begin_the_weekend() {
     == "YES 25 3600 60 category-left You have 60 minutes left for video today."
   expect send_at(london("10:02:00", saturday), "ASK 26 rk {maya} example.com")
     == "YES 26 10680 60 daily-left You have 178 minutes left today."
+}
+
+test "Saturday's games run out, and a gift stays on top of a lowered limit" {
+  with_server(weekend_rules(), () => {
+    begin_the_weekend()
+    use_up_saturdays_games()
+  })
 }
 
 fn use_up_saturdays_games() {
@@ -182,11 +214,19 @@ fn use_up_saturdays_games() {
   expect send_at(london("12:40:00", saturday), game).starts_with("NO 0 0 60 category-used-up ")
 }
 
+test "a limit that only the weekend has can be used and raised" {
+  with_server(weekend_rules(), limit_only_the_weekend)
+}
+
 fn limit_only_the_weekend() {
   expect send_at(london("13:00:00", saturday), "ASK 29 rk phone example.com")
     == "YES 29 1800 60 daily-left You have 30 minutes left today."
   expect send_at(london("13:00:10", saturday), "GIVE 30 pk Mary%20Jo 10")
     == "OK 30 paused=0 total=1/40 games=0/- video=0/-"
+}
+
+test "Sunday has the weekend's limits, and Monday the usual ones" {
+  with_server(weekend_rules(mayas_games: 60), end_the_weekend)
 }
 
 fn end_the_weekend() {
@@ -199,12 +239,20 @@ fn end_the_weekend() {
   expect send_at(london("16:00:00", monday), "GIVE 34 pk Mary%20Jo 10") == "ERROR 34 no-limit"
 }
 
+test "the weekend goes by the household's time zone" {
+  with_server(weekend_rules(), move_to_auckland)
+}
+
 fn move_to_auckland() {
   restart_with(weekend_rules(mayas_games: 60).replace("Europe/London", "Pacific/Auckland"))
   expect send_at(london("10:59:59", day: 22), "STATUS 35 pk Maya")
     == "OK 35 paused=0 total=0/120 games=0/45 video=0/60"
   expect send_at(london("11:00:00", day: 22), "STATUS 36 pk Maya")
     == "OK 36 paused=0 total=0/180 games=0/60 video=0/60"
+}
+
+test "an empty weekend changes nothing, and a faulty one stops the server from starting" {
+  with_server(weekend_rules(), make_mistakes_in_a_weekend)
 }
 
 fn make_mistakes_in_a_weekend() {
@@ -237,6 +285,10 @@ fn expect_open_after(from: Str, datagram: Str) {
   expect Clock.monotonic() - started < 1.5s
 }
 
+test "homework and adults are answered when a sync fails and the next hangs" {
+  with_server(example, fail_a_sync_and_hang_the_next)
+}
+
 // A scene can't have the store's syncs fail slowly or its writes hang, so test/bad_disk.sh does.
 fn fail_a_sync_and_hang_the_next() {
   game = "ASK 1 rk {maya} roblox.com"
@@ -247,6 +299,10 @@ fn fail_a_sync_and_hang_the_next() {
 
   set_disk_fault(:ok)
   wait(1m)
+}
+
+test "homework and adults are answered while a save hangs, and the child once it ends" {
+  with_server(example, hang_a_save)
 }
 
 fn hang_a_save() {
@@ -264,13 +320,17 @@ fn hang_a_save() {
 
 // Maya's bedtime is after midnight, and the example's rules have these other changes.
 fn restart_with_late_bedtime(changes: [(Str, Str)] = []) {
-  var late = example.utf8_lossy().replace("20:30-07:00", "02:00-07:00")
+  var late = example.replace("20:30-07:00", "02:00-07:00")
   for (piece, replacement) in changes { late = late.replace(piece, replacement) }
   restart_with(late)
 }
 
 fn ask_at(date_and_time: Str, site: Str) -> Text {
   send_at(utc(date_and_time), "ASK 1 rk {maya} {site}")
+}
+
+test "a yes ends at midnight if tomorrow has no minutes" {
+  with_server(example, stay_up_into_a_day_with_no_minutes)
 }
 
 fn stay_up_into_a_day_with_no_minutes() {
@@ -285,6 +345,10 @@ fn stay_up_into_a_day_with_no_minutes() {
   expect ask_at("2027-02-01T00:00:05", "example.com")
     == "YES 1 45 45 daily-left You have less than a minute left today."
   expect ask_at("2027-02-01T00:00:50", "example.com").starts_with("NO 1 0 60 daily-used-up ")
+}
+
+test "a lower limit tomorrow shortens a yes, and a higher one adds nothing" {
+  with_server(example, stay_up_into_other_limits)
 }
 
 fn stay_up_into_other_limits() {
@@ -304,6 +368,10 @@ fn stay_up_into_other_limits() {
     == "YES 1 2700 60 category-left You have 45 minutes left for games today."
 }
 
+test "a pause that was sent while the clock was a year ahead can be sent again" {
+  with_server(example, correct_a_clock_that_was_a_year_ahead)
+}
+
 fn correct_a_clock_that_was_a_year_ahead() {
   (pause, resume) = ("PAUSE 41 pk Maya 30", "RESUME 42 pk Maya")
   expect send_at(utc("2028-02-15T18:00:00"), pause).starts_with("OK 41 paused=1800 ")
@@ -313,6 +381,10 @@ fn correct_a_clock_that_was_a_year_ahead() {
   expect ask_at("2027-02-15T18:20:00", "roblox.com").starts_with("NO 1 0 60 paused ")
   expect send_at(utc("2027-02-15T18:21:00"), pause).starts_with("OK 41 paused=1740 ")
   expect send_at(utc("2027-02-15T18:25:00"), resume).starts_with("OK 42 paused=0 ")
+}
+
+test "a gift is a repeat until the clock is set back by over 48 hours" {
+  with_server(example, set_the_clock_back_two_days)
 }
 
 fn set_the_clock_back_two_days() {
@@ -325,4 +397,32 @@ fn set_the_clock_back_two_days() {
     expect send_at(utc(date_and_time), "GIVE 43 pk Maya 15")
       == "OK 43 paused=0 total=0/{allowed} games=0/45 video=0/60"
   }
+}
+
+test "no case is upset by the data that the cases before it have left" {
+  with_server(weekday_rules(), () => {
+    use_up_games_and_give_more()
+    repeat_the_gift()
+    pause_for_dinner()
+    repeat_a_pause_that_was_resumed()
+    give_just_before_bedtime()
+    give_just_before_midnight()
+    make_mistakes()
+    restart_with(weekend_rules())
+    begin_the_weekend()
+    use_up_saturdays_games()
+    limit_only_the_weekend()
+    end_the_weekend()
+    move_to_auckland()
+    make_mistakes_in_a_weekend()
+    write_file("rules.json", example)
+    start([])
+    fail_a_sync_and_hang_the_next()
+    hang_a_save()
+    stay_up_into_a_day_with_no_minutes()
+    stay_up_into_other_limits()
+    restart_with(example)
+    correct_a_clock_that_was_a_year_ahead()
+    set_the_clock_back_two_days()
+  })
 }
