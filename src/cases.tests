@@ -1,7 +1,7 @@
 // The tickets' cases, on the real main. Each is a function, so that it can run both in a test of
 // its own and in the last test, where it goes on from all the cases before it.
 import server/scenarios { checkpoint, kill, set_disk_fault, start, wait, write_file }
-import ./scenes { friday, is_yes, london, monday, saturday, send, set_clock, sunday, utc }
+import ./scenes { friday, is_yes, london, monday, port, saturday, send, set_clock, sunday, utc }
 
 with scenarios
 
@@ -399,6 +399,123 @@ fn set_the_clock_back_two_days() {
   }
 }
 
+test "a gift counts once on its day, though the clock jumps back a year in between" {
+  with_server(example, repeat_a_gift_across_a_jump_of_a_year)
+}
+
+fn repeat_a_gift_across_a_jump_of_a_year() {
+  for (date_and_time, minutes, allowed) in [
+    ("2027-03-01T16:00:00", "15", 135),
+    ("2026-03-02T16:00:00", "15", 135),
+    ("2027-03-01T16:05:00", "15", 135),
+    ("2027-03-01T16:10:00", "15", 150),
+    ("2027-03-01T16:11:00", "015", 165),
+  ] {
+    expect send_at(utc(date_and_time), "GIVE 44 pk Maya {minutes}")
+      == "OK 44 paused=0 total=0/{allowed} games=0/45 video=0/60"
+  }
+}
+
+test "a pause that's exactly 48 hours ahead is a repeat, and a second more makes it new" {
+  with_server(example, repeat_a_pause_from_two_days_back)
+}
+
+fn repeat_a_pause_from_two_days_back() {
+  (pause, resume) = ("PAUSE 45 pk Maya 30", "RESUME 46 pk Maya")
+  expect send_at(utc("2027-03-04T18:00:00"), pause).starts_with("OK 45 paused=1800 ")
+  expect send_at(utc("2027-03-04T18:00:00"), resume).starts_with("OK 46 paused=0 ")
+  expect send_at(utc("2027-03-02T18:00:00"), pause).starts_with("OK 45 paused=0 ")
+  expect send_at(utc("2027-03-02T17:59:59"), pause).starts_with("OK 45 paused=1800 ")
+}
+
+test "the total and each category count their own minutes, on any device" {
+  with_server(example, use_two_categories_on_two_devices)
+}
+
+fn use_two_categories_on_two_devices() {
+  game = "ASK 1 rk {mayas_other} roblox.com"
+  expect ask_at("2027-03-05T16:00:00", "youtube.com")
+    == "YES 1 3600 60 category-left You have 60 minutes left for video today."
+  expect send_at(utc("2027-03-05T16:00:40"), game)
+    == "YES 1 2700 20 category-left You have 45 minutes left for games today."
+  expect send_at(utc("2027-03-05T16:01:00"), game)
+    == "YES 1 2680 40 category-left You have 45 minutes left for games today."
+  expect send("STATUS 47 pk Maya") == "OK 47 paused=0 total=2/120 games=1/45 video=1/60"
+}
+
+test "a renamed child starts afresh, and their old name brings back the day and the pause" {
+  with_server(example, () => {
+    use_two_categories_on_two_devices()
+    rename_a_paused_child()
+  })
+}
+
+fn rename_a_paused_child() {
+  pause = "PAUSE 48 pk Maya 30"
+  expect send_at(utc("2027-03-05T17:00:00"), pause).starts_with("OK 48 paused=1800 ")
+  restart_with(example.replace("Maya", "May"))
+  expect send_at(utc("2027-03-05T17:01:00"), pause) == "ERROR 48 unknown-child"
+  expect send("STATUS 49 pk May") == "OK 49 paused=0 total=0/120 games=0/45 video=0/60"
+  restart_with(example)
+  expect send_at(utc("2027-03-05T17:02:00"), "STATUS 50 pk Maya")
+    == "OK 50 paused=1680 total=2/120 games=1/45 video=1/60"
+}
+
+test "if tomorrow's total ties with its games, the total is named" {
+  with_server(example, tie_tomorrows_total_with_its_games)
+}
+
+fn tie_tomorrows_total_with_its_games() {
+  restart_with_late_bedtime([(`"daily_minutes": 120`, `"daily_minutes": 45`)])
+  expect ask_at("2027-03-07T23:50:00", "roblox.com")
+    == "YES 1 3300 60 daily-left You have 55 minutes left today."
+}
+
+test "downloads begin when the clocks skip their starting time, and cost nothing" {
+  with_server(example, skip_an_hour_in_spring)
+}
+
+fn skip_an_hour_in_spring() {
+  expect ask_at("2027-03-28T00:59:30", "steamcontent.com")
+    == "NO 1 0 30 night-only The time for downloads is at night, from 01:00."
+  expect ask_at("2027-03-28T01:00:00", "steamcontent.com")
+    == "YES 1 14400 60 night This is open for downloads until 06:00."
+  expect send("STATUS 51 pk Maya") == "OK 51 paused=0 total=0/180 games=0/90 video=0/60"
+}
+
+test "a refusal for a spent allowance isn't reused past a change of the clocks" {
+  with_server(example, repeat_an_hour_in_autumn)
+}
+
+fn repeat_an_hour_in_autumn() {
+  restart_with(
+    example
+      .replace("20:30-07:00", "03:00-07:00")
+      .replace(`"daily_minutes": 180, "category_minutes": {"games": 90}`, `"daily_minutes": 0`)
+  )
+  for (time_of_day, reuse) in [("00:58:00", 60), ("00:59:30", 30)] {
+    expect ask_at("2027-10-31T{time_of_day}", "example.com")
+      == "NO 1 0 {reuse} daily-used-up You have no more time online today."
+  }
+}
+
+test "with DATA_THERE, the server starts on its data, and refuses a folder that's missing" {
+  with_server(example, () => {
+    use_two_categories_on_two_devices()
+    insist_that_the_data_is_there()
+  })
+}
+
+fn insist_that_the_data_is_there() {
+  start(["DATA_THERE=1"])
+  expect send_at(utc("2027-03-05T18:00:00"), "STATUS 52 pk Maya")
+    == "OK 52 paused=0 total=2/120 games=1/45 video=1/60"
+  kill()
+  since = checkpoint()
+  start(["--listen", "127.0.0.1:{port}", "--rules", "rules.json", "--data", "missing"])
+  expect since.exit_codes() == [2] and since.was_logged("DATA_THERE")
+}
+
 test "no case is upset by the data that the cases before it have left" {
   with_server(weekday_rules(), () => {
     use_up_games_and_give_more()
@@ -424,5 +541,14 @@ test "no case is upset by the data that the cases before it have left" {
     restart_with(example)
     correct_a_clock_that_was_a_year_ahead()
     set_the_clock_back_two_days()
+    repeat_a_gift_across_a_jump_of_a_year()
+    repeat_a_pause_from_two_days_back()
+    use_two_categories_on_two_devices()
+    rename_a_paused_child()
+    tie_tomorrows_total_with_its_games()
+    restart_with(example)
+    skip_an_hour_in_spring()
+    repeat_an_hour_in_autumn()
+    insist_that_the_data_is_there()
   })
 }

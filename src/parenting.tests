@@ -455,6 +455,26 @@ test "data from before there were gifts still opens, and takes one" {
   })
 }
 
+// The server wrote these on the 9th at 12:39:08, for one minute of Maya's games,
+// `GIVE 1 … 15 games`, `PAUSE 2 … 60` and `PAUSE 3 … 30`.
+const data_with_receipts_0: [u8] = embed "../test/data_with_receipts/state.0"
+const data_with_receipts_1: [u8] = embed "../test/data_with_receipts/state.1"
+
+test "data with a gift, a pause and both kinds of receipt still opens, and repeats stay repeats" {
+  files = [("data/state.0", data_with_receipts_0), ("data/state.1", data_with_receipts_1)]
+  with_server(files: files, () => {
+    set_clock(london("12:40:08", day: 9))
+    expect send("PAUSE 2 mellon Maya 60").starts_with("OK 2 paused=1741 total=1/25 games=1/17 ")
+
+    // Once the gift has been made on another date, only the receipt for its day is left.
+    gift = "GIVE 1 mellon Maya 15 games"
+    set_clock(london("12:41:00", day: 20))
+    expect send(gift).contains(" total=0/25 games=0/17 ")
+    set_clock(london("12:42:00", day: 9))
+    expect send(gift).contains(" total=1/25 games=1/17 ")
+  })
+}
+
 // Midnight may strike between a gift's arrival and its change, so this calls the change directly.
 test "a gift goes by the limits of the day on which it's made" {
   usual = Limits { bedtime: Hours { from: 7200, until: 25_200 }, daily: none, categories: Map() }
