@@ -5,3 +5,7 @@ limits src/main.stet
   may listen on $--listen
   may read $--rules, $BACKUP_SENT
   may edit $--data, data
+
+  // The code that waits for the disk is reached only from where main starts the saving core.
+  only src/main may use src/saving.stet
+  only src/saving may use src/changes.stet

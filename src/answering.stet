@@ -1,17 +1,17 @@
 // Takes a datagram from the router, and works out the reply.
+//
+// This runs on the answering core, which must never touch the disk.
 import sha256
 import zone { Zone }
-import server/rules
-import server/saved_state
 import server/slots
 import ./directory { Activity }
+import ./handoff { Saved }
 import ./hours { WallClock }
 import ./household { Child, Household }
 import ./policy
 import ./protocol { KeyHash, Problem, Question }
-import ./saving { Saved }
 import ./sites { Site }
-import ./state { State, database }
+import ./state { State }
 import ./verdict { Verdict, allows }
 
 // A save can't be abandoned, so if the disk hangs, questions would pile up until there was no task
@@ -121,7 +121,7 @@ fn answer(household: Household, question: Question) -> Verdict fails Problem {
     none => verdict.refusal(:unknown_device)
     some(:unrestricted) => verdict.unlimited(:unrestricted)
     some(:child(child)) => answer_child(household.home, child, activity) catch e {
-      saving.log("couldn't save a minute: {e}")
+      handoff.log("couldn't save a minute: {e}")
       fail :not_saved
     }
   }
@@ -146,64 +146,32 @@ fn answer_child(home: Zone, child: Child, activity: Activity) -> Verdict {
       and identical(state, saved.value)
   }
 
-  claim before saving.charge(who, what) { identical(who, child) and what == activity }
+  claim before handoff.post_charge(who, what) { identical(who, child) and what == activity }
 
   // The answer is a decision that costs nothing, or else one whose cost has been saved.
   claim if succeeds {
     decide_if_free returned some(result) or any as_of_now(_, _, _, _, decided) returned sent {
-      sent == result and saving.charge returned decided
+      sent == result and handoff.post_charge returned decided
     }
   }
 
   // A pause that was saved during the wait is seen.
-  claim after saving.charge returned _ { Saved.state called }
-  claim saving.charge.calls.size <= 1
+  claim after handoff.post_charge returned _ { Saved.state called }
+  claim handoff.post_charge.calls.size <= 1
 
   // It fails only if it needed the store, and a change failed, had no slot or came too late.
   claim if fails {
     decide_if_free returned none
-      and (slots.try_run<Decided> returned none or saving.charge failed _ or as_of_now failed _)
+      and (slots.try_run<Decided> returned none
+        or handoff.post_charge failed _
+        or as_of_now failed _)
   }
 
   if decide_if_free(Saved.state(), home, child, activity) is some(free) { return free }
 
-  charged = slots.try_run(waiting_saves, child.name, () => saving.charge(child, activity))
+  charged = slots.try_run(waiting_saves, child.name, () => handoff.post_charge(child, activity))
     else fail DiskIsBehind {}
   as_of_now(Saved.state(), home, child, activity, charged)
-}
-
-// Returns what `charge` decided, once that's on disk. This runs on the core that saves.
-pub fn save(home: Zone, child: Child, activity: Activity) -> Decided {
-  claim before charge(_, its_home, who, what) {
-    identical(its_home, home) and identical(who, child) and what == activity
-  }
-
-  claim if succeeds {
-    charge returned result and saved_state.Database<State>.change<Decided> returned result
-  } else {
-    saved_state.Database.change failed _
-  }
-
-  // A charge first waits for the saves before it, and no other change can save something else.
-  claim before charge(_, _, _, _) { wait_for_earlier_saves returned _ }
-  claim saved_state.Database.change.calls.size <= 2
-
-  wait_for_earlier_saves()
-  database.change(rules.no_caller(), (state, _) => {
-    // What the store saves is what `charge` left.
-    claim any charge(left) returned given { given == result and identical(left, state) }
-
-    charge(edit state, home, child, activity)
-  })
-}
-
-// Without this, a router's retries would run up a minute every minute for as long as the disk hung.
-fn wait_for_earlier_saves() {
-  claim if succeeds { saved_state.Database.change returned _ }
-
-  database.change(rules.no_caller(), (state, _) => {
-    claim identical(state, old state)
-  })
 }
 
 // Returns none if the request would start a minute, or is chatter whose real use would. Another
@@ -242,41 +210,6 @@ fn decide_if_free(state: State, home: Zone, child: Child, activity: Activity) ->
 // Today's limits decide who gets a yes, but it promises no more than tomorrow's will give.
 fn promise(today: Verdict, child: Child, activity: Activity, clock: WallClock) -> Verdict {
   policy.cut_to_tomorrow(today, child.limits_on_day_after(clock.date), activity, clock)
-}
-
-// This decides afresh, since another of the child's devices may have started the minute meanwhile.
-fn charge(edit state: State, home: Zone, child: Child, activity: Activity) -> Decided {
-  // A change's own `now` won't do, since it stands still when the clock is set back a little.
-  claim Clock.now returned result.at
-
-  // The verdict and the usage that's saved are one decision's, for this child and this day.
-  spec then = WallClock.at(home, result.at)
-  spec limits = child.limits_on(then.date)
-  spec due = policy.decide(limits, activity, (old state).usage(child.name, then.date), then)
-  claim if (old state).pause_at(child.name, result.at) is some(pause) {
-    result.verdict == pause.refusal(home, result.at) and identical(state, old state)
-  } else {
-    result.verdict == due.verdict and state.usage(child.name, then.date) == due.usage
-  }
-
-  claim result.was_charged or identical(state, old state)
-
-  // The router's key can't give time, end a pause or have a parent's message forgotten.
-  claim state.usage(child.name, then.date).has_same_gifts((old state).usage(child.name, then.date))
-  claim identical(state.receipts, old state.receipts)
-  claim state.differs_only_at(old state, child.name, then.date)
-
-  at = Clock.now()
-  if state.pause_at(child.name, at) is some(pause) {
-    return Decided { verdict: pause.refusal(home, at), at, was_charged: false }
-  }
-
-  clock = WallClock.at(home, at)
-  usage = state.usage(child.name, clock.date)
-  decision = policy.decide(child.limits_on(clock.date), activity, usage, clock)
-  was_charged = decision.usage != usage
-  if was_charged { state.record(child.name, clock.date, decision.usage) }
-  Decided { verdict: decision.verdict, at, was_charged }
 }
 
 // Returns what's left of a verdict after the wait for the disk. A pause may have been saved along

@@ -1,5 +1,6 @@
 // Runs one child's questions through the lookup, the policy and the stored usage.
 import clock { FakeClock }
+import ./changes { charge }
 import ./directory { Category, Directory }
 import ./hours { Hours }
 import ./policy { Limits }

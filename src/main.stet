@@ -16,30 +16,32 @@ import server/mailbox
 import server/saved_state
 import server/slots
 import ./answering
+import ./changes
+import ./handoff { Jobs, LogLines, Saved }
 import ./household { Household }
 import ./messages
 import ./parenting
 import ./protocol { KeyHash, max_datagram_size }
 import ./rules_file
-import ./saving { Jobs, LogLines, Saved }
+import ./saving
 import ./state { State, database }
 
 // The saved minutes change only through `charge` and `carry_out`, whose claims say how.
-claim never uses saved_state.Database.change except [answering.save, parenting.save]
-claim never uses State.record except [answering.charge, parenting.carry_out]
+claim never uses saved_state.Database.change except [saving.save_charge, saving.save_order]
+claim never uses State.record except [changes.charge, changes.carry_out]
 
-// The core that answers reaches those only by these two jobs, and sees only what they've saved.
-claim never uses answering.save except [saving.perform]
-claim never uses parenting.save except [saving.perform]
-claim never uses Jobs except [saving.charge, saving.carry_out, saving.serve, saving.stop]
-claim never uses saving.charge except [answering.answer_child]
+// The answering core reaches those only by these two jobs, and sees only what they've saved.
+claim never uses saving.save_charge except [saving.perform]
+claim never uses saving.save_order except [saving.perform]
+claim never uses Jobs except [handoff.post_charge, handoff.post_order, saving.serve, handoff.stop]
+claim never uses handoff.post_charge except [answering.answer_child]
 claim never uses Saved.publish except [saving.perform]
 
 // Only `parenting.reply_to`, which checks the parent's key, leads to these.
-claim never uses State.pause except [parenting.carry_out]
-claim never uses State.resume except [parenting.carry_out]
-claim never uses parenting.carry_out except [parenting.save]
-claim never uses saving.carry_out except [parenting.reply_to]
+claim never uses State.pause except [changes.carry_out]
+claim never uses State.resume except [changes.carry_out]
+claim never uses changes.carry_out except [saving.save_order]
+claim never uses handoff.post_order except [parenting.reply_to]
 claim never uses messages.day_line except [parenting.reply_to]
 
 // Nothing is sent but the replies.
@@ -123,18 +125,18 @@ fn answer_until_told_to_stop(address: net.Address, household: Household, keys: K
     () => answer_until_canceled(socket, household, keys),
     () => { _ = Signal.wait_for_term() },
   )
-  saving.stop()
+  handoff.stop()
   if not was_told_to_stop { fail SocketFailed {} }
 }
 
-// One core answers and another saves, however few processors there are.
+// Core 0 is the answering core and core 1 the saving core, however few processors there are.
 fn serve(address: net.Address, household: Household, keys: KeyHashes) -> u8 {
   claim before saving.serve(home) { identical(home, household.home) }
 
   _serving = serving.begin()
   with Jobs = mailbox.new(),
-      Saved = saving.Published { latest: database.state() },
-      LogLines = queue.Queue<LogLine>.new(saving.max_log_lines) {
+      Saved = handoff.Published { latest: database.state() },
+      LogLines = queue.Queue<LogLine>.new(handoff.max_log_lines) {
     cores.each(2, core => {
       if core == 0 {
         answer_until_told_to_stop(address, household, keys)

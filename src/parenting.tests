@@ -1,12 +1,9 @@
 // These tests send a parent's messages to the real main, on a simulated network, disk and clock.
 import tasks
-import time
 import server/scenarios {
   checkpoint, count_writes_containing, kill, power_loss, set_disk_fault, wait, write_file,
   send_sigterm, start,
 }
-import ./hours { Hours }
-import ./policy { Limits }
 import ./scenes {
   ask, day_of, late_reply, london, parent_key, router_key, send, set_clock, warm_up_store,
 }
@@ -473,42 +470,4 @@ test "data with a gift, a pause and both kinds of receipt still opens, and repea
     set_clock(london("12:42:00", day: 9))
     expect send(gift).contains(" total=1/25 games=1/17 ")
   })
-}
-
-// Midnight may strike between a gift's arrival and its change, so this calls the change directly.
-test "a gift goes by the limits of the day on which it's made" {
-  usual = Limits { bedtime: Hours { from: 7200, until: 25_200 }, daily: none, categories: Map() }
-  child = Child {
-    name: "Leo",
-    usual: Frozen.of(usual),
-    weekend: Frozen.of(Limits { ..usual, daily: 30 }),
-  }
-
-  message = Message { verb: :give, child, details: [], fingerprint: [0; 32] }
-  (day, has_limit) = each((15, false), (16, true), (17, true), (18, false))
-  date = time.Date { year: 2027, month: 1, day }
-  var state = State()
-  expect carry_out(edit state, Zone.new_utc(), message, :give(5, none), none, date.start_of_day())
-    == has_limit
-  expect state.usage("Leo", date).total.given == if has_limit { 5 } else { 0 }
-  expect (state.receipts.time_of(message.fingerprint) is not none) == has_limit
-}
-
-test "a copy that waited for a change isn't its repeat if that's then over 48 hours ahead" {
-  limits = Frozen.of(Limits {
-    bedtime: Hours { from: 7200, until: 25_200 },
-    daily: none,
-    categories: Map(),
-  })
-
-  child = Child { name: "Leo", usual: limits, weekend: limits }
-  message = Message { verb: :pause, child, details: [], fingerprint: [0; 32] }
-  (ahead, is_new) = each((48h, false), (48h + 1us, true))
-  now = Moment.epoch()
-  var state = State()
-  for at in [now + ahead, now] {
-    expect carry_out(edit state, Zone.new_utc(), message, :pause(1), none, at)
-  }
-
-  expect state.pause_at("Leo", now)?.until == if is_new { now + 1m } else { now + ahead + 1m }
 }

@@ -1,107 +1,48 @@
-// Keeps the disk away from the core that answers.
+// Takes each job from `handoff` to the store, and writes the log.
 //
-// A call on a file blocks its whole core, and while the store makes one it can't even be read. So a
-// second core makes every change and writes the log, and publishes what it has saved.
-import error
+// This runs on the saving core, and may wait for the disk for any length of time.
 import queue
 import tasks
 import zone { Zone }
 import server/mailbox
+import server/rules
 import server/saved_state
 import ./answering { Decided }
+import ./changes { carry_out, charge }
 import ./directory { Activity }
+import ./handoff { Job, Jobs, Outcome, Saved }
 import ./household { Child }
 import ./messages { Message, Order }
-import ./parenting
 import ./state { State, database }
 
-// Both kinds wait in one line, so that they reach the store in the order that they came.
-pub type Job = charge(Child, Activity) | carry_out(Message, Order, earlier: Moment?)
-
-pub type Outcome = decided(Decided) | carried_out(Bool) | failed(error.Error)
-
-pub locked port Jobs = mailbox.Mailbox<Job, Outcome>
-
-// What the store had synced when the latest job ended.
-pub locked port Saved = Published { state, publish }
-
-pub data Published { latest: Frozen<State> }
-
-pub fn Published.state(self) -> Frozen<State> { @latest }
-
-fn Published.publish(edit self, take state: Frozen<State>) { @latest = state }
-
-pub locked port LogLines = queue.Queue<LogLine> { handle }
-
-// While the disk hangs, any more than this are dropped.
-pub const max_log_lines = 1024
-
-fn log_lines(take request: queue.Request<LogLine>) -> queue.Response<LogLine> {
-  LogLines.handle(request)
-}
-
-// Logs without waiting, since the log may be on the bad disk too.
-pub fn log(take line: LogLine) { _ = queue.try_put(log_lines, line) }
-
-// Has the second core call `answering.save`, and waits for that.
-pub fn charge(child: Child, activity: Activity) -> Decided {
-  claim before run(job) { identical(job, :charge(child, activity)) }
-  claim if succeeds { run returned :decided(result) } else { run failed _ }
-
-  :decided(decided) = run(:charge(child, activity)) else panic("a charge is decided")
-  decided
-}
-
-// Has the second core call `parenting.save`, and waits for that.
-pub fn carry_out(message: Message, order: Order, earlier: Moment?) -> Bool {
-  claim before run(job) { identical(job, :carry_out(message, order, earlier)) }
-  claim if succeeds { run returned :carried_out(result) }
-  claim run.calls.size <= 1
-
-  :carried_out(had_limit) =
-    run(:carry_out(message, order, earlier)) else panic("an order is carried out")
-  had_limit
-}
-
-fn run(take job: Job) -> Outcome {
-  outcome = mailbox.call(Jobs, job)
-  if outcome is :failed(e) { fail e }
-  outcome
-}
-
-// This is the second core's work, until `stop` is called.
+// Returns once `handoff.stop` has been called.
 pub fn serve(home: Zone) {
   _ = tasks.all(
     () => mailbox.serve_each(Jobs, job => perform(home, job)),
-    () => while queue.pop(log_lines) is :ok(line) { Log.line(line) },
+    () => while queue.pop(handoff.log_lines) is :ok(line) { Log.line(line) },
   )
-}
-
-pub fn stop() {
-  Jobs.close()
-  queue.close(log_lines)
 }
 
 fn perform(home: Zone, job: Job) -> Outcome {
   // What's saved is this job, once, and the outcome is that save's.
-  claim before answering.save(its_home, child, activity) {
+  claim before save_charge(its_home, child, activity) {
     identical(its_home, home) and identical(job, :charge(child, activity))
   }
 
-  claim before parenting.save(its_home, message, order, earlier) {
-    identical(its_home, home) and identical(job, :carry_out(message, order, earlier))
+  claim before save_order(its_home, message, order, earlier) {
+    identical(its_home, home) and identical(job, :order(message, order, earlier))
   }
 
-  claim answering.save.calls.size + parenting.save.calls.size <= 1
+  claim save_charge.calls.size + save_order.calls.size <= 1
   claim match result {
-    :decided(decided) => answering.save returned decided
-    :carried_out(had_limit) => parenting.save returned had_limit
-    :failed(_) => answering.save failed _ or parenting.save failed _
+    :decided(decided) => save_charge returned decided
+    :carried_out(had_limit) => save_order returned had_limit
+    :failed(_) => save_charge failed _ or save_order failed _
   }
 
   // Whoever gets the outcome finds the change in `Saved`, which shows only what's on disk.
-  claim after answering.save returned _ { saved_state.Database<State>.state called }
-  claim after parenting.save returned _ { saved_state.Database<State>.state called }
+  claim after save_charge returned _ { saved_state.Database<State>.state called }
+  claim after save_order returned _ { saved_state.Database<State>.state called }
   claim after saved_state.Database<State>.state returned _ { Saved.publish called }
   claim before Saved.publish(state) {
     last saved_state.Database<State>.state(_) returned saved and identical(state, saved)
@@ -109,9 +50,8 @@ fn perform(home: Zone, job: Job) -> Outcome {
 
   outcome: Outcome = {
     match job {
-      :charge(child, activity) => :decided(answering.save(home, child, activity))
-      :carry_out(message, order, earlier) =>
-        :carried_out(parenting.save(home, message, order, earlier))
+      :charge(child, activity) => :decided(save_charge(home, child, activity))
+      :order(message, order, earlier) => :carried_out(save_order(home, message, order, earlier))
     }
   } catch e {
     :failed(e)
@@ -119,4 +59,62 @@ fn perform(home: Zone, job: Job) -> Outcome {
 
   Saved.publish(database.state())
   outcome
+}
+
+// Returns what `charge` decided, once that's on disk.
+fn save_charge(home: Zone, child: Child, activity: Activity) -> Decided {
+  claim before charge(_, its_home, who, what) {
+    identical(its_home, home) and identical(who, child) and what == activity
+  }
+
+  claim if succeeds {
+    charge returned result and saved_state.Database<State>.change<Decided> returned result
+  } else {
+    saved_state.Database.change failed _
+  }
+
+  // A charge first waits for the saves before it, and no other change can save something else.
+  claim before charge(_, _, _, _) { wait_for_earlier_saves returned _ }
+  claim saved_state.Database.change.calls.size <= 2
+
+  wait_for_earlier_saves()
+  database.change(rules.no_caller(), (state, _) => {
+    // What the store saves is what `charge` left.
+    claim any charge(left) returned given { given == result and identical(left, state) }
+
+    charge(edit state, home, child, activity)
+  })
+}
+
+// Without this, a router's retries would run up a minute every minute for as long as the disk hung.
+fn wait_for_earlier_saves() {
+  claim if succeeds { saved_state.Database.change returned _ }
+
+  database.change(rules.no_caller(), (state, _) => {
+    claim identical(state, old state)
+  })
+}
+
+// Returns what `carry_out` did, once that's on disk.
+fn save_order(home: Zone, message: Message, order: Order, earlier: Moment?) -> Bool {
+  claim if succeeds {
+    saved_state.Database.change returned _ and carry_out returned result
+  }
+
+  claim saved_state.Database.change.calls.size <= 1
+  claim before carry_out(_, its_home, its_message, its_order, its_earlier, _) {
+    identical(its_home, home)
+      and identical(its_message, message)
+      and its_order == order
+      and its_earlier == earlier
+  }
+
+  database.change(rules.no_caller(), (state, _) => {
+    // What the store saves is what `carry_out` left.
+    claim any carry_out(left, _, _, _, _, now) returned given {
+      given == result and identical(left, state) and Clock.now returned now
+    }
+
+    carry_out(edit state, home, message, order, earlier, Clock.now())
+  })
 }

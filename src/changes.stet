@@ -1,0 +1,116 @@
+// The two changes that are made to the saved state: a child's minute, and a parent's order.
+//
+// These run on the saving core, each inside one of the store's changes.
+import zone { Zone }
+import ./answering { Decided }
+import ./directory { Activity }
+import ./hours { WallClock }
+import ./household { Child }
+import ./messages { Message, Order }
+import ./pause { Pause }
+import ./policy
+import ./receipts
+import ./state { State }
+
+// This decides afresh, since another of the child's devices may have started the minute meanwhile.
+pub fn charge(edit state: State, home: Zone, child: Child, activity: Activity) -> Decided {
+  // A change's own `now` won't do, since it stands still when the clock is set back a little.
+  claim Clock.now returned result.at
+
+  // The verdict and the usage that's saved are one decision's, for this child and this day.
+  spec then = WallClock.at(home, result.at)
+  spec limits = child.limits_on(then.date)
+  spec due = policy.decide(limits, activity, (old state).usage(child.name, then.date), then)
+  claim if (old state).pause_at(child.name, result.at) is some(pause) {
+    result.verdict == pause.refusal(home, result.at) and identical(state, old state)
+  } else {
+    result.verdict == due.verdict and state.usage(child.name, then.date) == due.usage
+  }
+
+  claim result.was_charged or identical(state, old state)
+
+  // The router's key can't give time, end a pause or have a parent's message forgotten.
+  claim state.usage(child.name, then.date).has_same_gifts((old state).usage(child.name, then.date))
+  claim identical(state.receipts, old state.receipts)
+  claim state.differs_only_at(old state, child.name, then.date)
+
+  at = Clock.now()
+  if state.pause_at(child.name, at) is some(pause) {
+    return Decided { verdict: pause.refusal(home, at), at, was_charged: false }
+  }
+
+  clock = WallClock.at(home, at)
+  usage = state.usage(child.name, clock.date)
+  decision = policy.decide(child.limits_on(clock.date), activity, usage, clock)
+  was_charged = decision.usage != usage
+  if was_charged { state.record(child.name, clock.date, decision.usage) }
+  Decided { verdict: decision.verdict, at, was_charged }
+}
+
+// `earlier` is the saved receipt that these words had when they arrived. Any other is from a copy
+// that was still being saved then, and this is a repeat of it however long the disk has taken.
+// Returns false, and changes nothing, for a new gift that finds no limit to raise on `now`'s day.
+pub fn carry_out(
+  edit state: State,
+  home: Zone,
+  message: Message,
+  order: Order,
+  earlier: Moment?,
+  now: Moment,
+) -> Bool {
+  spec who = message.child.name
+  spec today = WallClock.at(home, now).date
+  spec receipt = (old state).receipts.time_of(message.fingerprint)
+  spec todays_gift = (old state).receipts.time_of_gift(message.fingerprint, today)
+  spec is_repeat = (receipt is some(then)
+      and not receipts.is_days_ahead(then, now)
+      and (now.micros() < then.micros() + 600_000_000 or receipt != earlier))
+    or (todays_gift is some(given)
+      and not receipts.is_days_ahead(given, now)
+      and now.micros() < given.micros() + 600_000_000)
+
+  // A repeat changes nothing, and nor does a gift with no limit to raise today. Anything else is
+  // remembered, and done to that child alone.
+  spec limits = message.child.limits_on(today)
+  spec lacks_limit = order is :give(amount, named) and limits.gift(amount, named) is none
+  claim result == (is_repeat or not lacks_limit)
+  claim if is_repeat or lacks_limit {
+    identical(state, old state)
+  } else {
+    state.receipts.time_of(message.fingerprint) == some(now) and match order {
+      :give(minutes, category) => limits.gift(minutes, category) is some(gift)
+        and state.usage(who, today).is_raised_from((old state).usage(who, today), gift)
+        and state.differs_only_at(old state, who, today)
+        and state.receipts.time_of_gift(message.fingerprint, today) == some(now)
+      :pause(minutes) =>
+        state.has_only_new_pause(old state, who, Pause { until: now + 1m * minutes })
+      :resume => state.has_only_new_pause(old state, who, none)
+    }
+  }
+
+  // No message makes the server forget another that could still be repeated.
+  claim state.receipts.remembers_recent(old state.receipts, now)
+  claim state.receipts.remembers_other_gifts(old state.receipts, message.fingerprint, today)
+
+  date = WallClock.at(home, now).date
+  if state.receipts.is_repeat(message.fingerprint, date, now) { return true }
+  if state.receipts.time_of(message.fingerprint) is some(then)
+      and earlier != some(then)
+      and receipts.can_be_repeated(then, now) {
+    return true
+  }
+
+  child = message.child.name
+  match order {
+    :give(minutes, category) => {
+      gift = message.child.limits_on(date).gift(minutes, category) else return false
+      state.record(child, date, state.usage(child, date).after_gift(gift))
+      state.receipts.add_gift(message.fingerprint, date, now)
+    }
+    :pause(minutes) => state.pause(child, until: now + 1m * minutes)
+    :resume => state.resume(child)
+  }
+
+  state.receipts.add(message.fingerprint, now)
+  true
+}
