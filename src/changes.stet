@@ -6,10 +6,9 @@ import ./answering { Decided }
 import ./directory { Activity }
 import ./hours { WallClock }
 import ./household { Child }
-import ./messages { Message, Order }
+import ./messages { Effect, Message, Order }
 import ./pause { Pause }
 import ./policy
-import ./receipts
 import ./state { State }
 
 // This decides afresh, since another of the child's devices may have started the minute meanwhile.
@@ -47,33 +46,31 @@ pub fn charge(edit state: State, home: Zone, child: Child, activity: Activity) -
   Decided { verdict: decision.verdict, at, was_charged }
 }
 
-// `earlier` is the saved receipt that these words had when they arrived. Any other is from a copy
-// that was still being saved then, and this is a repeat of it however long the disk has taken.
-// Returns false, and changes nothing, for a new gift that finds no limit to raise on `now`'s day.
+// A copy may have been carried out since the message arrived, so this asks again whether it's a
+// repeat. `on_arrival` is passed on to `Receipts.is_repeat`.
 pub fn carry_out(
   edit state: State,
   home: Zone,
   message: Message,
   order: Order,
-  earlier: Moment?,
+  on_arrival: Moment?,
   now: Moment,
-) -> Bool {
+) -> Effect {
   spec who = message.child.name
   spec today = WallClock.at(home, now).date
-  spec receipt = (old state).receipts.time_of(message.fingerprint)
-  spec todays_gift = (old state).receipts.time_of_gift(message.fingerprint, today)
-  spec is_repeat = (receipt is some(then)
-      and not receipts.is_days_ahead(then, now)
-      and (now.micros() < then.micros() + 600_000_000 or receipt != earlier))
-    or (todays_gift is some(given)
-      and not receipts.is_days_ahead(given, now)
-      and now.micros() < given.micros() + 600_000_000)
+  spec is_repeat =
+    (old state).receipts.counts_as_repeat(message.fingerprint, on_arrival, today, now)
 
   // A repeat changes nothing, and nor does a gift with no limit to raise today. Anything else is
   // remembered, and done to that child alone.
   spec limits = message.child.limits_on(today)
   spec lacks_limit = order is :give(amount, named) and limits.gift(amount, named) is none
-  claim result == (is_repeat or not lacks_limit)
+  claim match result {
+    :repeat => is_repeat
+    :no_limit => not is_repeat and lacks_limit
+    :changed => not is_repeat and not lacks_limit
+  }
+
   claim if is_repeat or lacks_limit {
     identical(state, old state)
   } else {
@@ -93,24 +90,19 @@ pub fn carry_out(
   claim state.receipts.remembers_other_gifts(old state.receipts, message.fingerprint, today)
 
   date = WallClock.at(home, now).date
-  if state.receipts.is_repeat(message.fingerprint, date, now) { return true }
-  if state.receipts.time_of(message.fingerprint) is some(then)
-      and earlier != some(then)
-      and receipts.can_be_repeated(then, now) {
-    return true
-  }
+  if state.receipts.is_repeat(message.fingerprint, on_arrival, date, now) { return :repeat }
 
   child = message.child.name
   match order {
     :give(minutes, category) => {
-      gift = message.child.limits_on(date).gift(minutes, category) else return false
+      gift = message.child.limits_on(date).gift(minutes, category) else return :no_limit
       state.record(child, date, state.usage(child, date).after_gift(gift))
-      state.receipts.add_gift(message.fingerprint, date, now)
     }
     :pause(minutes) => state.pause(child, until: now + 1m * minutes)
     :resume => state.resume(child)
   }
 
-  state.receipts.add(message.fingerprint, now)
-  true
+  gift_day = if order is :give(_, _) { some(date) } else { none }
+  state.receipts.add(message.fingerprint, gift_day, now)
+  :changed
 }

@@ -16,7 +16,7 @@ test "a gift goes by the limits of the day on which it's made" {
   date = time.Date { year: 2027, month: 1, day }
   var state = State()
   expect carry_out(edit state, Zone.new_utc(), message, :give(5, none), none, date.start_of_day())
-    == has_limit
+    == if has_limit { Effect.changed } else { :no_limit }
   expect state.usage("Leo", date).total.given == if has_limit { 5 } else { 0 }
   expect (state.receipts.time_of(message.fingerprint) is not none) == has_limit
 }
@@ -33,8 +33,11 @@ test "a copy that waited for a change isn't its repeat if that's then over 48 ho
   (ahead, is_new) = each((48h, false), (48h + 1us, true))
   now = Moment.epoch()
   var state = State()
-  for at in [now + ahead, now] {
-    expect carry_out(edit state, Zone.new_utc(), message, :pause(1), none, at)
+  for (at, effect) in [
+    (now + ahead, Effect.changed),
+    (now, if is_new { Effect.changed } else { :repeat }),
+  ] {
+    expect carry_out(edit state, Zone.new_utc(), message, :pause(1), none, at) == effect
   }
 
   expect state.pause_at("Leo", now)?.until == if is_new { now + 1m } else { now + ahead + 1m }

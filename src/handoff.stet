@@ -9,14 +9,14 @@ import server/mailbox
 import ./answering { Decided }
 import ./directory { Activity }
 import ./household { Child }
-import ./messages { Message, Order }
+import ./messages { Effect, Message, Order }
 import ./state { State }
 
 // Both kinds share one mailbox. Their order isn't promised, and two datagrams that were sent back
 // to back can reach the store the other way round.
-pub type Job = charge(Child, Activity) | order(Message, Order, earlier: Moment?)
+pub type Job = charge(Child, Activity) | order(Message, Order, on_arrival: Moment?)
 
-pub type Outcome = decided(Decided) | carried_out(Bool) | failed(error.Error)
+pub type Outcome = decided(Decided) | ordered(Effect) | failed(error.Error)
 
 pub locked port Jobs = mailbox.Mailbox<Job, Outcome>
 
@@ -51,14 +51,13 @@ pub fn post_charge(child: Child, activity: Activity) -> Decided {
 }
 
 // Has the saving core run `changes.carry_out`, and waits until that's on disk.
-pub fn post_order(message: Message, order: Order, earlier: Moment?) -> Bool {
-  claim before post(job) { identical(job, :order(message, order, earlier)) }
-  claim if succeeds { post returned :carried_out(result) }
+pub fn post_order(message: Message, order: Order, on_arrival: Moment?) -> Effect {
+  claim before post(job) { identical(job, :order(message, order, on_arrival)) }
+  claim if succeeds { post returned :ordered(result) }
   claim post.calls.size <= 1
 
-  :carried_out(had_limit) =
-    post(:order(message, order, earlier)) else panic("an order is carried out")
-  had_limit
+  :ordered(effect) = post(:order(message, order, on_arrival)) else panic("an order has an effect")
+  effect
 }
 
 fn post(take job: Job) -> Outcome {

@@ -24,6 +24,9 @@ pub type Minutes = Int where 1 <= it <= 1440
 // What a message asks to have changed. Which limits a gift raises depends on the day.
 pub type Order = give(minutes: Minutes, category: Text?) | pause(Minutes) | resume
 
+// What came of an order. A repeat changes nothing, and nor does a gift with no limit to raise.
+pub type Effect = changed | repeat | no_limit
+
 // Returns none for a datagram that isn't meant as a parent's message.
 pub fn heading_of(datagram: [u8]) -> (Verb, Id)? {
   spec words = datagram.word_list()

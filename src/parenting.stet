@@ -57,36 +57,41 @@ fn obey(household: Household, message: Message) fails Problem {
   claim if succeeds {
     Receipts.is_repeat returned true
       or Message.order returned none
-      or handoff.post_order returned true
+      or handoff.post_order returned :changed
+      or handoff.post_order returned :repeat
   }
 
   claim before handoff.post_order(its_message, its_order, _) {
     identical(its_message, message) and Message.order returned some(its_order)
   }
 
+  claim before Receipts.is_repeat(known, its_fingerprint, its_receipt, _, _) {
+    its_fingerprint == message.fingerprint and its_receipt == known.time_of(its_fingerprint)
+  }
+
   // Only not-saved may have changed anything.
   claim succeeds
     or fails :not_saved
     or handoff.post_order never called
-    or handoff.post_order returned false
+    or handoff.post_order returned :no_limit
 
   now = Clock.now()
   saved = Saved.state()
   today = WallClock.at(household.home, now).date
-  if saved.receipts.is_repeat(message.fingerprint, today, now) { return }
+  on_arrival = saved.receipts.time_of(message.fingerprint)
+  if saved.receipts.is_repeat(message.fingerprint, on_arrival, today, now) { return }
 
-  earlier = saved.receipts.time_of(message.fingerprint)
   order = message.order(household.timed_categories) else return
   if is_sure_to_lack_limit(household.home, message.child, order) { fail :no_limit }
-  had_limit = {
-    slots.try_run(waiting_orders, "parents", () => handoff.post_order(message, order, earlier))
+  effect = {
+    slots.try_run(waiting_orders, "parents", () => handoff.post_order(message, order, on_arrival))
       else fail DiskIsBehind {}
   } catch e {
     handoff.log("couldn't save a parent's change: {e}")
     fail :not_saved
   }
 
-  if not had_limit { fail :no_limit }
+  if effect is :no_limit { fail :no_limit }
 }
 
 // Whether a gift can be refused without waiting for the disk. Just after midnight, it may be a

@@ -12,7 +12,7 @@ import ./changes { carry_out, charge }
 import ./directory { Activity }
 import ./handoff { Job, Jobs, Outcome, Saved }
 import ./household { Child }
-import ./messages { Message, Order }
+import ./messages { Effect, Message, Order }
 import ./state { State, database }
 
 // Returns once `handoff.stop` has been called.
@@ -29,14 +29,14 @@ fn perform(home: Zone, job: Job) -> Outcome {
     identical(its_home, home) and identical(job, :charge(child, activity))
   }
 
-  claim before save_order(its_home, message, order, earlier) {
-    identical(its_home, home) and identical(job, :order(message, order, earlier))
+  claim before save_order(its_home, message, order, on_arrival) {
+    identical(its_home, home) and identical(job, :order(message, order, on_arrival))
   }
 
   claim save_charge.calls.size + save_order.calls.size <= 1
   claim match result {
     :decided(decided) => save_charge returned decided
-    :carried_out(had_limit) => save_order returned had_limit
+    :ordered(effect) => save_order returned effect
     :failed(_) => save_charge failed _ or save_order failed _
   }
 
@@ -51,7 +51,7 @@ fn perform(home: Zone, job: Job) -> Outcome {
   outcome: Outcome = {
     match job {
       :charge(child, activity) => :decided(save_charge(home, child, activity))
-      :order(message, order, earlier) => :carried_out(save_order(home, message, order, earlier))
+      :order(message, order, on_arrival) => :ordered(save_order(home, message, order, on_arrival))
     }
   } catch e {
     :failed(e)
@@ -96,17 +96,17 @@ fn wait_for_earlier_saves() {
 }
 
 // Returns what `carry_out` did, once that's on disk.
-fn save_order(home: Zone, message: Message, order: Order, earlier: Moment?) -> Bool {
+fn save_order(home: Zone, message: Message, order: Order, on_arrival: Moment?) -> Effect {
   claim if succeeds {
     saved_state.Database.change returned _ and carry_out returned result
   }
 
   claim saved_state.Database.change.calls.size <= 1
-  claim before carry_out(_, its_home, its_message, its_order, its_earlier, _) {
+  claim before carry_out(_, its_home, its_message, its_order, its_on_arrival, _) {
     identical(its_home, home)
       and identical(its_message, message)
       and its_order == order
-      and its_earlier == earlier
+      and its_on_arrival == on_arrival
   }
 
   database.change(rules.no_caller(), (state, _) => {
@@ -115,6 +115,6 @@ fn save_order(home: Zone, message: Message, order: Order, earlier: Moment?) -> B
       given == result and identical(left, state) and Clock.now returned now
     }
 
-    carry_out(edit state, home, message, order, earlier, Clock.now())
+    carry_out(edit state, home, message, order, on_arrival, Clock.now())
   })
 }

@@ -1,4 +1,5 @@
-// The saved data: each child's usage for each day, their pause, and the parent's recent messages.
+// The saved data: each child's usage for each day, their pause, and receipts for a parent's
+// changes.
 import time
 import server/saved_state
 import server/store
