@@ -12,6 +12,7 @@ import ./policy
 import ./protocol { KeyHash, Problem, Question }
 import ./sites { Site }
 import ./state { State }
+import ./tomorrow { cut_to_tomorrow }
 import ./verdict { Verdict, allows }
 
 // A save can't be abandoned, so if the disk hangs, questions would pile up until there was no task
@@ -209,7 +210,7 @@ fn decide_if_free(state: State, home: Zone, child: Child, activity: Activity) ->
 
 // Today's limits decide who gets a yes, but it promises no more than tomorrow's will give.
 fn promise(today: Verdict, child: Child, activity: Activity, clock: WallClock) -> Verdict {
-  policy.cut_to_tomorrow(today, child.limits_on_day_after(clock.date), activity, clock)
+  cut_to_tomorrow(today, child.limits_on_day_after(clock.date), activity, clock)
 }
 
 // Returns what's left of a verdict after the wait for the disk. A pause may have been saved along

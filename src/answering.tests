@@ -3,7 +3,7 @@ import clock { FakeClock }
 import ./changes { charge }
 import ./directory { Category, Directory }
 import ./hours { Hours }
-import ./policy { Limits }
+import ./limits { Limits }
 import ./sites { Site }
 
 table Visit    | site: Str                | category: Str | is_chatter: Bool {

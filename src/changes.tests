@@ -1,10 +1,11 @@
 import time
 import ./hours { Hours }
-import ./policy { Limits }
+import ./limits { Limits }
 
 // Midnight may strike between a gift's arrival and its change, so this calls the change directly.
 test "a gift goes by the limits of the day on which it's made" {
   usual = Limits { bedtime: Hours { from: 7200, until: 25_200 }, daily: none, categories: Map() }
+
   child = Child {
     name: "Leo",
     usual: Frozen.of(usual),

@@ -58,8 +58,8 @@ pub fn WallClock.at(home: zone.Zone, now: Moment) -> WallClock {
   }
 }
 
-// If the clocks change first, this stops there, since that may change the date too.
-pub fn WallClock.seconds_to_midnight(self) -> Size {
+// This stops at a change of the clocks, if that comes first, since it may change the date too.
+pub fn WallClock.seconds_to_midnight_or_clock_change(self) -> Size {
   claim result > 0 and every wait in 0..result { @is_today_after(wait) }
 
   min(day - @second, @next_change?.after else day)

@@ -2,7 +2,7 @@
 import time
 import zone
 import ./directory { Directory }
-import ./policy { Limits }
+import ./limits { Limits }
 
 // The router's name for a device, such as its MAC address, in lower case.
 pub type Device = distinct Text where is_device(it)

@@ -1,8 +1,8 @@
 // The datagrams that a parent and the server exchange. README.md describes them.
 import sha256
 import ./household { Child, Household }
+import ./limits { Limits }
 import ./meter { Allowance, Meter }
-import ./policy { Limits }
 import ./protocol { Id, KeyHash, Problem, max_datagram_size }
 import ./receipts { Fingerprint }
 import ./usage { Usage }

@@ -1,4 +1,5 @@
 import ./hours { Hours }
+import ./limits { Limits }
 
 expect as_word("Mary Jo 100%20") == "Mary%20Jo%20100%2520"
 

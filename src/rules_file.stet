@@ -6,8 +6,8 @@ import tzdata
 import ./directory { Category, Directory }
 import ./hours { Hours }
 import ./household { Child, Device, Household, Owner }
+import ./limits { Limits }
 import ./meter { Allowance }
-import ./policy { Limits }
 import ./sites { Site }
 
 // A category's name is sent in replies, which are one line each.
