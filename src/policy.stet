@@ -2,6 +2,7 @@
 // clock.
 import time { UnixSeconds }
 import ./directory { Activity }
+import ./ending { Ending }
 import ./hours { Hours, WallClock }
 import ./limits { Limits }
 import ./meter { Allowance, Meter }
@@ -171,17 +172,14 @@ fn decide_timed(limits: Limits, activity: Activity, usage: Usage, clock: WallClo
   }
 
   category = activity.category?.name
-  var reason = Reason.until_bedtime(limits.bedtime), time_left = to_bedtime_edge
+  var end = Ending { reason: :until_bedtime(limits.bedtime), time_left: to_bedtime_edge }
   if limits.daily is some(allowance) {
     left = seconds_allowed(allowance, usage.total, clock)
     if left == 0 {
       return refuse(:daily_used_up, usage, clock.seconds_to_midnight_or_clock_change())
     }
 
-    if left < time_left {
-      reason = :daily_left
-      time_left = left
-    }
+    end.limit_to(left, :daily_left)
   }
 
   if category is some(name) and limits.categories.get(name) is some(allowance) {
@@ -190,23 +188,14 @@ fn decide_timed(limits: Limits, activity: Activity, usage: Usage, clock: WallClo
       return refuse(:category_used_up(name), usage, clock.seconds_to_midnight_or_clock_change())
     }
 
-    if left < time_left {
-      reason = :category_left(name)
-      time_left = left
-    }
+    end.limit_to(left, :category_left(name))
   }
 
-  if activity.is_background {
-    return Decision {
-      verdict: Verdict { reason, time_left, reuse: min(time_left, max_reuse) },
-      usage,
-    }
-  }
+  if activity.is_background { return Decision { verdict: end.into_yes(max_reuse), usage } }
 
   // The router has to ask again when a paid minute ends, or further use would go uncounted.
   charged = usage.after_request(category, now)
-  reuse = min(time_left, charged.paid_seconds(category, now))
-  Decision { verdict: Verdict { reason, time_left, reuse }, usage: charged }
+  Decision { verdict: end.into_yes(charged.paid_seconds(category, now)), usage: charged }
 }
 
 // A gift lapses at midnight, so only the rules' own allowance can reach past it.

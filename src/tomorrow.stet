@@ -1,5 +1,6 @@
 // Keeps a yes from promising more time than tomorrow's limits will give.
 import ./directory { Activity }
+import ./ending { Ending }
 import ./hours { WallClock }
 import ./limits { Limits }
 import ./meter { Allowance }
@@ -47,23 +48,13 @@ pub fn cut_to_tomorrow(
   }
 
   if today.reason is not (:until_bedtime(_) | :daily_left | :category_left(_)) { return today }
-  var reason = copy today.reason, time_left = today.time_left else return today
+  time_left = today.time_left else return today
+  var end = Ending { reason: today.reason, time_left }
   to_midnight = clock.seconds_left_today()
-  if tomorrow.daily is some(minutes) {
-    ends = to_midnight + minutes * 60
-    if ends < time_left or (ends == time_left and reason is :category_left(_)) {
-      reason = :daily_left
-      time_left = ends
-    }
-  }
-
+  if tomorrow.daily is some(minutes) { end.limit_to(to_midnight + minutes * 60, :daily_left) }
   if activity.category?.name is some(name) and tomorrow.categories.get(name) is some(minutes) {
-    ends = to_midnight + minutes * 60
-    if ends < time_left {
-      reason = :category_left(name)
-      time_left = ends
-    }
+    end.limit_to(to_midnight + minutes * 60, :category_left(name))
   }
 
-  Verdict { reason, time_left, reuse: min(today.reuse, time_left) }
+  end.into_yes(today.reuse)
 }
