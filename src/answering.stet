@@ -4,15 +4,13 @@
 import sha256
 import zone { Zone }
 import server/slots
+import ./deciding { Decided }
 import ./directory { Activity }
-import ./handoff { Saved }
-import ./hours { WallClock }
+import ./handoff { QueueIsFull, Saved }
 import ./household { Child, Household }
-import ./policy
 import ./protocol { KeyHash, Problem, Question }
 import ./sites { Site }
 import ./state { State }
-import ./tomorrow { cut_to_tomorrow }
 import ./verdict { Verdict, allows }
 
 // A save can't be abandoned, so if the disk hangs, questions would pile up until there was no task
@@ -25,16 +23,17 @@ pub fn max_waiting(household: Household) -> Int {
   household.children.size * waiting_saves.max_per_key
 }
 
-data DiskIsBehind {}
-
 data PausedWhileSaving {}
 
 PausedWhileSaving is Shown {
   fn text(self) -> LogLine { "the child was paused before its yes could be sent" }
 }
 
-// A verdict, when it was reached, and whether it started a minute.
-pub data Decided { verdict: Verdict, at: Moment, was_charged: Bool }
+data YesRanOut {}
+
+YesRanOut is Shown {
+  fn text(self) -> LogLine { "the yes ran out while it waited for the disk" }
+}
 
 spec fn is_always_open(household: Household, site: Site) -> Bool {
   any listed in household.directory.always_open { site.is_within(listed) }
@@ -171,7 +170,7 @@ fn answer_child(home: Zone, child: Child, activity: Activity) -> Verdict {
   if decide_if_free(Saved.state(), home, child, activity) is some(free) { return free }
 
   charged = slots.try_run(waiting_saves, child.name, () => handoff.post_charge(child, activity))
-    else fail DiskIsBehind {}
+    else fail QueueIsFull {}
   as_of_now(Saved.state(), home, child, activity, charged)
 }
 
@@ -179,38 +178,23 @@ fn answer_child(home: Zone, child: Child, activity: Activity) -> Verdict {
 // request may have started that minute already, and `state` won't show it until it's saved.
 fn decide_if_free(state: State, home: Zone, child: Child, activity: Activity) -> Verdict? {
   claim any Clock.now() returned at {
-    clock = WallClock.at(home, at)
-    usage = state.usage(child.name, clock.date)
-    limits = child.limits_on(clock.date)
-    due = policy.decide(limits, activity, usage, clock)
-    as_real_use = Activity { category: activity.category, is_background: false }
-    is_free = policy.decide(limits, as_real_use, usage, clock).usage == usage
-    if state.pause_at(child.name, at) is some(pause) {
-      result == some(pause.refusal(home, at))
-    } else if is_free {
-      due.usage == usage
-        and result == some(promise(due.verdict, child, activity, clock).as_sent(at, at))
+    due = deciding.decide(state, home, child, activity, at)
+    if due.kind is :paused {
+      result == some(due.verdict)
+    } else if due.kind is :free {
+      result == some(due.verdict.as_sent(at, at))
     } else {
       result is none
     }
   }
 
-  at = Clock.now()
-  if state.pause_at(child.name, at) is some(pause) { return pause.refusal(home, at) }
-
-  clock = WallClock.at(home, at)
-  usage = state.usage(child.name, clock.date)
-  limits = child.limits_on(clock.date)
-  real_use = Activity { ..activity, is_background: false }
-  if policy.decide(limits, real_use, usage, clock).usage != usage { return none }
-
-  today = policy.decide(limits, activity, usage, clock).verdict
-  promise(today, child, activity, clock).as_sent(at, at)
-}
-
-// Today's limits decide who gets a yes, but it promises no more than tomorrow's will give.
-fn promise(today: Verdict, child: Child, activity: Activity, clock: WallClock) -> Verdict {
-  cut_to_tomorrow(today, child.limits_on_day_after(clock.date), activity, clock)
+  now = Clock.now()
+  decided = deciding.decide(state, home, child, activity, now)
+  match decided.kind {
+    :paused => decided.verdict  // Its times already count from this very moment.
+    :free => decided.verdict.as_sent(now, now)
+    :unpaid_chatter | :new_minute(_, _) => none
+  }
 }
 
 // Returns what's left of a verdict after the wait for the disk. A pause may have been saved along
@@ -222,13 +206,19 @@ fn as_of_now(
   activity: Activity,
   decided: Decided,
 ) -> Verdict {
-  spec due = promise(decided.verdict, child, activity, WallClock.at(home, decided.at))
+  spec uncut = Verdict { ..decided.verdict, time_left: decided.uncut_time_left }
   claim any Clock.now() returned now {
     if state.pause_at(child.name, now) is some(pause) {
-      if decided.was_charged { fails } else { succeeds and result == pause.refusal(home, now) }
-    } else if decided.verdict.is_over(decided.at, now) {
+      if decided.kind is :new_minute(_, _) {
+        fails
+      } else {
+        succeeds and result == pause.refusal(home, now)
+      }
+    } else if not decided.verdict.is_over(decided.at, now) {
+      succeeds and result == decided.verdict.as_sent(decided.at, now)
+    } else if uncut.is_over(decided.at, now) {
       fails
-    } else if due.is_over(decided.at, now) {
+    } else {
       any decide_if_free() returned afresh {
         if afresh is some(rest) and allows(rest.reason) {
           succeeds and result == rest
@@ -236,30 +226,32 @@ fn as_of_now(
           fails
         }
       }
-    } else {
-      succeeds and result == due.as_sent(decided.at, now)
     }
   }
 
   now = Clock.now()
   if state.pause_at(child.name, now) is some(pause) {
-    if decided.was_charged { fail PausedWhileSaving {} }  // A refusal never costs a minute.
-    return pause.refusal(home, now)
+    // A refusal never costs a minute.
+    if decided.kind is :new_minute(_, _) { fail PausedWhileSaving {} }
+    pause.refusal(home, now)
+  } else if decided.has_run_out(now) {
+    rest_of_minute(state, home, child, activity, decided, now) else fail YesRanOut {}
+  } else {
+    decided.verdict.as_sent(decided.at, now)
   }
-
-  waited = now.seconds() - decided.at.seconds()
-  if has_run_out(decided.verdict, waited) { fail DiskIsBehind {} }
-  promised = promise(decided.verdict, child, activity, WallClock.at(home, decided.at))
-  if not has_run_out(promised, waited) { return promised.as_sent(decided.at, now) }
-
-  // Midnight has brought a lower limit, but a minute that's still running stays paid for.
-  if decide_if_free(state, home, child, activity) is some(rest) and allows(rest.reason) {
-    return rest
-  }
-
-  fail DiskIsBehind {}
 }
 
-fn has_run_out(given: Verdict, waited: Int) -> Bool {
-  allows(given.reason) and given.time_left is some(left) and waited >= left
+// If a yes ran out only because midnight brought a lower limit, its minute stays paid for. Returns
+// a yes for whatever is left of that.
+fn rest_of_minute(
+  state: State,
+  home: Zone,
+  child: Child,
+  activity: Activity,
+  decided: Decided,
+  now: Moment,
+) -> Verdict? {
+  if decided.has_run_out_uncut(now) { return none }
+  rest = try decide_if_free(state, home, child, activity)
+  if allows(rest.reason) { rest } else { none }
 }

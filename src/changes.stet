@@ -2,13 +2,12 @@
 //
 // These run on the saving core, each inside one of the store's changes.
 import zone { Zone }
-import ./answering { Decided }
+import ./deciding { Decided }
 import ./directory { Activity }
 import ./hours { WallClock }
 import ./household { Child }
 import ./messages { Effect, Message, Order }
 import ./pause { Pause }
-import ./policy
 import ./state { State }
 
 // This decides afresh, since another of the child's devices may have started the minute meanwhile.
@@ -16,34 +15,23 @@ pub fn charge(edit state: State, home: Zone, child: Child, activity: Activity) -
   // A change's own `now` won't do, since it stands still when the clock is set back a little.
   claim Clock.now returned result.at
 
-  // The verdict and the usage that's saved are one decision's, for this child and this day.
-  spec then = WallClock.at(home, result.at)
-  spec limits = child.limits_on(then.date)
-  spec due = policy.decide(limits, activity, (old state).usage(child.name, then.date), then)
-  claim if (old state).pause_at(child.name, result.at) is some(pause) {
-    result.verdict == pause.refusal(home, result.at) and identical(state, old state)
+  // What's saved is just what was decided, for this child and this day.
+  spec today = WallClock.at(home, result.at).date
+  claim identical(result, deciding.decide(old state, home, child, activity, result.at))
+  claim if result.kind is :new_minute(_, charged) {
+    state.usage(child.name, today) == charged
   } else {
-    result.verdict == due.verdict and state.usage(child.name, then.date) == due.usage
+    identical(state, old state)
   }
-
-  claim result.was_charged or identical(state, old state)
 
   // The router's key can't give time, end a pause or have a parent's message forgotten.
-  claim state.usage(child.name, then.date).has_same_gifts((old state).usage(child.name, then.date))
+  claim state.usage(child.name, today).has_same_gifts((old state).usage(child.name, today))
   claim identical(state.receipts, old state.receipts)
-  claim state.differs_only_at(old state, child.name, then.date)
+  claim state.differs_only_at(old state, child.name, today)
 
-  at = Clock.now()
-  if state.pause_at(child.name, at) is some(pause) {
-    return Decided { verdict: pause.refusal(home, at), at, was_charged: false }
-  }
-
-  clock = WallClock.at(home, at)
-  usage = state.usage(child.name, clock.date)
-  decision = policy.decide(child.limits_on(clock.date), activity, usage, clock)
-  was_charged = decision.usage != usage
-  if was_charged { state.record(child.name, clock.date, decision.usage) }
-  Decided { verdict: decision.verdict, at, was_charged }
+  decided = deciding.decide(state, home, child, activity, Clock.now())
+  if decided.kind is :new_minute(day, usage) { state.record(child.name, day, usage) }
+  decided
 }
 
 // A copy may have been carried out since the message arrived, so this asks again whether it's a

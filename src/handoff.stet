@@ -6,7 +6,7 @@
 import error
 import queue
 import server/mailbox
-import ./answering { Decided }
+import ./deciding { Decided }
 import ./directory { Activity }
 import ./household { Child }
 import ./messages { Effect, Message, Order }
@@ -19,6 +19,13 @@ pub type Job = charge(Child, Activity) | order(Message, Order, on_arrival: Momen
 pub type Outcome = decided(Decided) | ordered(Effect) | failed(error.Error)
 
 pub locked port Jobs = mailbox.Mailbox<Job, Outcome>
+
+// A job gets this in place of being posted, if too many like it are already waiting.
+pub data QueueIsFull {}
+
+pub QueueIsFull is Shown {
+  fn text(self) -> LogLine { "too many others are waiting for the disk" }
+}
 
 // What the store had synced when the latest job ended.
 pub locked port Saved = Published { state, publish }

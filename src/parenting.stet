@@ -4,7 +4,7 @@
 import sha256
 import zone { Zone }
 import server/slots
-import ./handoff { Saved }
+import ./handoff { QueueIsFull, Saved }
 import ./hours { WallClock }
 import ./household { Child, Household }
 import ./messages { Message, Order }
@@ -15,8 +15,6 @@ import ./receipts { Receipts }
 // have places of their own, so that a child's questions can't crowd out a pause.
 pub const max_waiting = 1024
 const waiting_orders = slots.Limit { name: "orders", max_per_key: max_waiting }
-
-data DiskIsBehind {}
 
 // Returns none if the datagram isn't a parent's message. `key_hash` is none if there's no key.
 pub fn reply_to(household: Household, key_hash: KeyHash?, datagram: [u8]) -> Text? {
@@ -85,7 +83,7 @@ fn obey(household: Household, message: Message) fails Problem {
   if is_sure_to_lack_limit(household.home, message.child, order) { fail :no_limit }
   effect = {
     slots.try_run(waiting_orders, "parents", () => handoff.post_order(message, order, on_arrival))
-      else fail DiskIsBehind {}
+      else fail QueueIsFull {}
   } catch e {
     handoff.log("couldn't save a parent's change: {e}")
     fail :not_saved

@@ -7,8 +7,8 @@ import zone { Zone }
 import server/mailbox
 import server/rules
 import server/saved_state
-import ./answering { Decided }
 import ./changes { carry_out, charge }
+import ./deciding { Decided }
 import ./directory { Activity }
 import ./handoff { Job, Jobs, Outcome, Saved }
 import ./household { Child }
