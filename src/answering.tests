@@ -75,7 +75,8 @@ fn pay(edit starts: List<Int>, now: Int) -> Int {
   seconds_paid(starts, now)
 }
 
-table Pause       | seconds: Int {
+// The time between two questions.
+table Gap         | seconds: Int {
   no_time         | 0
   instant         | 1
   short           | 25
@@ -85,10 +86,10 @@ table Pause       | seconds: Int {
   almost_a_day    | 85_800
 }
 
-test "the answers agree with a plain model" (steps: List<(Pause, Visit)>) {
+test "the answers agree with a plain model" (steps: List<(Gap, Visit)>) {
   var state = State(), model = Model {}, now = 85_775
-  for (pause, visit) in steps {
-    now += pause.seconds
+  for (gap, visit) in steps {
+    now += gap.seconds
     actual = ask(edit state, visit, now)
     match model.ask(visit, now) {
       none => expect not allows(actual.reason)

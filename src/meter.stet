@@ -13,7 +13,7 @@ pub type Allowance = Int where 0 <= it <= max_allowance, "must be 0 to 1440 minu
 
 pub data Meter {
   minutes: u32 = 0,
-  latest_start: UnixSeconds? = none,  // when the last of those minutes began
+  latest_start: UnixSeconds? = none,  // when the latest minute began, maybe on an earlier day
   given: Allowance = 0,               // what a parent has added to the day's allowance
 }
 
