@@ -35,7 +35,7 @@ pub fn charge(edit state: State, home: Zone, child: Child, activity: Activity) -
 }
 
 // A copy may have been carried out since the message arrived, so this asks again whether it's a
-// repeat. `on_arrival` is passed on to `Receipts.is_repeat`.
+// repeat. `on_arrival` is the receipt that its words had then.
 pub fn carry_out(
   edit state: State,
   home: Zone,
@@ -47,7 +47,7 @@ pub fn carry_out(
   spec who = message.child.name
   spec today = WallClock.at(home, now).date
   spec is_repeat =
-    (old state).receipts.counts_as_repeat(message.fingerprint, on_arrival, today, now)
+    (old state).receipts.counts_as_repeat(message.fingerprint, :before_wait(on_arrival), today, now)
 
   // A repeat changes nothing, and nor does a gift with no limit to raise today. Anything else is
   // remembered, and done to that child alone.
@@ -78,7 +78,9 @@ pub fn carry_out(
   claim state.receipts.remembers_other_gifts(old state.receipts, message.fingerprint, today)
 
   date = WallClock.at(home, now).date
-  if state.receipts.is_repeat(message.fingerprint, on_arrival, date, now) { return :repeat }
+  if state.receipts.is_repeat(message.fingerprint, :before_wait(on_arrival), date, now) {
+    return :repeat
+  }
 
   child = message.child.name
   match order {

@@ -63,8 +63,8 @@ fn obey(household: Household, message: Message) fails Problem {
     identical(its_message, message) and Message.order returned some(its_order)
   }
 
-  claim before Receipts.is_repeat(known, its_fingerprint, its_receipt, _, _) {
-    its_fingerprint == message.fingerprint and its_receipt == known.time_of(its_fingerprint)
+  claim before Receipts.is_repeat(_, its_fingerprint, arrival, _, _) {
+    its_fingerprint == message.fingerprint and arrival is :just_now
   }
 
   // Only not-saved may have changed anything.
@@ -76,9 +76,9 @@ fn obey(household: Household, message: Message) fails Problem {
   now = Clock.now()
   saved = Saved.state()
   today = WallClock.at(household.home, now).date
-  on_arrival = saved.receipts.time_of(message.fingerprint)
-  if saved.receipts.is_repeat(message.fingerprint, on_arrival, today, now) { return }
+  if saved.receipts.is_repeat(message.fingerprint, :just_now, today, now) { return }
 
+  on_arrival = saved.receipts.time_of(message.fingerprint)
   order = message.order(household.timed_categories) else return
   if is_sure_to_lack_limit(household.home, message.child, order) { fail :no_limit }
   effect = {

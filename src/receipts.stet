@@ -43,22 +43,25 @@ pub fn Receipts.time_of_gift(self, fingerprint: Fingerprint, day: time.Date) -> 
   @gifts.get((fingerprint, day))?.at
 }
 
+// A message has either just arrived, or has waited for the disk since `time_of` gave this receipt.
+pub type Arrival = just_now | before_wait(receipt: Moment?)
+
 // Whether a message with these words is a repeat at `now`, which is on the household's `today`.
-//
-// `on_arrival` is what `time_of` gave when the message arrived. Any other receipt is from a copy
-// that was still being saved then, and this is a repeat of it however long the disk has taken.
 pub fn Receipts.is_repeat(
   self,
   fingerprint: Fingerprint,
-  on_arrival: Moment?,
+  arrival: Arrival,
   today: time.Date,
   now: Moment,
 ) -> Bool {
-  claim result == @counts_as_repeat(fingerprint, on_arrival, today, now)
+  claim result == @counts_as_repeat(fingerprint, arrival, today, now)
 
   if @time_of(fingerprint) is some(then) {
     if is_recent(then, now) { return true }
-    if on_arrival != some(then) and not is_too_far_ahead(then, now) { return true }
+
+    // A receipt that has appeared during the wait is a copy's, however long the disk has taken.
+    is_from_wait = arrival is :before_wait(receipt) and receipt != some(then)
+    if is_from_wait and not is_too_far_ahead(then, now) { return true }
   }
 
   @time_of_gift(fingerprint, today) is some(given) and is_recent(given, now)
@@ -99,13 +102,14 @@ spec fn is_days_ahead(carried_out: Moment, now: Moment) -> Bool {
 pub spec fn Receipts.counts_as_repeat(
   self,
   fingerprint: Fingerprint,
-  on_arrival: Moment?,
+  arrival: Arrival,
   today: time.Date,
   now: Moment,
 ) -> Bool {
   (@time_of(fingerprint) is some(then)
       and not is_days_ahead(then, now)
-      and (now.micros() < then.micros() + 600_000_000 or on_arrival != some(then)))
+      and (now.micros() < then.micros() + 600_000_000
+        or (arrival is :before_wait(receipt) and receipt != some(then))))
     or (@time_of_gift(fingerprint, today) is some(given)
       and not is_days_ahead(given, now)
       and now.micros() < given.micros() + 600_000_000)
