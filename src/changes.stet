@@ -16,18 +16,20 @@ pub fn charge(edit state: State, home: Zone, child: Child, activity: Activity) -
   claim Clock.now returned result.at
 
   // What's saved is just what was decided, for this child and this day.
-  spec today = WallClock.at(home, result.at).date
+  spec then = WallClock.at(home, result.at)
+  spec was = (old state).usage(child.name, then.date)
   claim identical(result, deciding.decide(old state, home, child, activity, result.at))
   claim if result.kind is :new_minute(_, charged) {
-    state.usage(child.name, today) == charged
+    state.usage(child.name, then.date) == charged
+      and charged == was.after_request(activity.category?.name, then.unix_time)
   } else {
     identical(state, old state)
   }
 
   // The router's key can't give time, end a pause or have a parent's message forgotten.
-  claim state.usage(child.name, today).has_same_gifts((old state).usage(child.name, today))
+  claim state.usage(child.name, then.date).has_same_gifts(was)
   claim identical(state.receipts, old state.receipts)
-  claim state.differs_only_at(old state, child.name, today)
+  claim state.differs_only_at(old state, child.name, then.date)
 
   decided = deciding.decide(state, home, child, activity, Clock.now())
   if decided.kind is :new_minute(day, usage) { state.record(child.name, day, usage) }

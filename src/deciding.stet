@@ -41,14 +41,18 @@ pub fn decide(state: State, home: Zone, child: Child, activity: Activity, at: Mo
         == cut_to_tomorrow(due.verdict, child.limits_on_day_after(then.date), activity, then)
   }
 
-  // It costs just what that decision does, and is free exactly when real use would be.
-  spec as_real_use = Activity { category: activity.category, is_background: false }
-  spec is_free = policy.decide(child.limits_on(then.date), as_real_use, used, then).usage == used
+  // It costs just what that decision does.
   claim match result.kind {
     :paused => true
-    :free => is_free and due.usage == used
-    :unpaid_chatter => not is_free and due.usage == used
-    :new_minute(day, charged) => not is_free and day == then.date and charged == due.usage
+    :free | :unpaid_chatter => due.usage == used
+    :new_minute(day, charged) => day == then.date and charged == due.usage and charged != used
+  }
+
+  // It's free exactly when real use would be.
+  spec as_real_use = Activity { category: activity.category, is_background: false }
+  claim if result.kind is not :paused
+      and policy.decide(child.limits_on(then.date), as_real_use, used, then) returns real_use {
+    (result.kind is :free) == (real_use.usage == used)
   }
 
   if state.pause_at(child.name, at) is some(pause) {
@@ -57,13 +61,13 @@ pub fn decide(state: State, home: Zone, child: Child, activity: Activity, at: Mo
 
   clock = WallClock.at(home, at)
   usage = state.usage(child.name, clock.date)
-  limits = child.limits_on(clock.date)
-  today = policy.decide(limits, activity, usage, clock)
-  kind: Kind = if activity.is_background {
-    real_use = policy.decide(limits, Activity { ..activity, is_background: false }, usage, clock)
-    if real_use.usage == usage { :free } else { :unpaid_chatter }
+  today = policy.decide(child.limits_on(clock.date), activity, usage, clock)
+  kind: Kind = if not today.needs_minute {
+    :free
+  } else if activity.is_background {
+    :unpaid_chatter
   } else {
-    if today.usage == usage { :free } else { :new_minute(clock.date, today.usage) }
+    :new_minute(clock.date, today.usage)
   }
 
   tomorrows_limits = child.limits_on_day_after(clock.date)

@@ -9,8 +9,11 @@ import ./meter { Allowance, Meter }
 import ./usage { Usage }
 import ./verdict { Reason, Verdict, allows, max_reuse }
 
-// `usage` is the child's usage with this request in it.
-pub data Decision { verdict: Verdict, usage: Usage }
+pub data Decision {
+  verdict: Verdict,
+  usage: Usage,                // the child's usage with this request in it
+  needs_minute: Bool = false,  // whether it starts a minute, or is chatter whose real use would
+}
 
 spec fn night_hours(activity: Activity) -> Hours? {
   if activity.category is some(category) { category.night_only } else { none }
@@ -143,6 +146,11 @@ pub fn decide(limits: Limits, activity: Activity, usage: Usage, clock: WallClock
     result.usage == usage
   }
 
+  // Real use needs a minute exactly when it's allowed and none is paid for.
+  claim result.needs_minute
+    == (is_yes and is_timed and usage.paid_seconds(activity.category?.name, now) == 0)
+  claim (result.usage != usage) == (result.needs_minute and not activity.is_background)
+
   if activity.category is some(category) and category.night_only is some(night) {
     return Decision {
       verdict: decide_night_only(category.name, night, limits.bedtime, clock),
@@ -191,11 +199,18 @@ fn decide_timed(limits: Limits, activity: Activity, usage: Usage, clock: WallClo
     end.limit_to(left, :category_left(name))
   }
 
-  if activity.is_background { return Decision { verdict: end.into_yes(max_reuse), usage } }
+  needs_minute = usage.paid_seconds(category, now) == 0
+  if activity.is_background {
+    return Decision { verdict: end.into_yes(max_reuse), usage, needs_minute }
+  }
 
   // The router has to ask again when a paid minute ends, or further use would go uncounted.
   charged = usage.after_request(category, now)
-  Decision { verdict: end.into_yes(charged.paid_seconds(category, now)), usage: charged }
+  Decision {
+    verdict: end.into_yes(charged.paid_seconds(category, now)),
+    usage: charged,
+    needs_minute,
+  }
 }
 
 // A gift lapses at midnight, so only the rules' own allowance can reach past it.

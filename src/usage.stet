@@ -29,6 +29,9 @@ pub fn Usage.after_request(self, category: Text?, now: UnixSeconds) -> Usage {
       == if category == some(name) { @meter_for(name).after_request(now) } else { @meter_for(name) }
   }
 
+  // It changes nothing exactly when the request is paid for.
+  claim (result == self) == (@paid_seconds(category, now) > 0)
+
   var usage = Usage { ..self, total: @total.after_request(now) }
   if category is some(name) { usage.categories[name] = @meter_for(name).after_request(now) }
   usage
