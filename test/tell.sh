@@ -19,7 +19,7 @@ trap 'kill -KILL $server' EXIT
 read -r _ <&4
 
 # These are the lines that a parent pastes before the first message.
-eval "$(sed -n "/^From bash, with .PARENT_KEY/,/^    tell STATUS/ {
+eval "$(sed -n "/^    tell() {/,/^    tell STATUS/ {
   /^    tell STATUS/d; s/5300/$PORT/; s/^    //p
 }" "$(dirname "$0")/../README.md")"
 
